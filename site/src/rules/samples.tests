@@ -1,0 +1,69 @@
+// Small carvings that were worked out by hand, and a slow, plain way to solve any carving.
+import ./carving { Carving, carve }
+import ./grid { Grid }
+import ./reader { Viewpoint, reads_true }
+import ./statement { Amount, Statement, Subject }
+import ./verdict { Verdict }
+
+// Marks are written as "H" for honest, "L" for a lie and "." for an open tile.
+pub fn marks_of(letters: Str) -> List<Verdict?> {
+  letters.bytes.map(letter => match letter {
+    'H' => some(Verdict.honest)
+    'L' => some(Verdict.lie)
+    else => none
+  })
+}
+
+pub fn reading_of(letters: Str) -> List<Verdict> { marks_of(letters).filter_map(mark => mark) }
+
+pub fn two_by_two(parts: [(Subject, Amount)]) -> Carving {
+  statements = parts.map(((subject, amount)) => Statement { subject, amount })
+  carve(Grid { columns: 2, rows: 2 }, statements) else panic("the sample can't be carved")
+}
+
+// A1: B1 and I both lie.   B1: A2 lies.
+// A2: B1 and B2 disagree.  B2: Column A holds only lies.
+// Its one reading is LHLH.
+pub fn fair_sample() -> Carving {
+  two_by_two([
+    (:tile_and_me(1), :only_lies), (:tile(2), :only_lies), (:pair(1, 3), :mixed),
+    (:column(0), :only_lies),
+  ])
+}
+
+// A1 vouches for B1, which says that A1 lies.
+pub fn paradox_sample() -> Carving {
+  two_by_two([
+    (:tile(1), :no_lies), (:tile(0), :only_lies), (:tile(0), :no_lies), (:tile(0), :no_lies),
+  ])
+}
+
+// The top row is settled, but the tiles below vouch for each other.
+pub fn ambiguous_sample() -> Carving {
+  two_by_two([
+    (:my_row, :only_lies), (:tile(0), :only_lies), (:tile(3), :no_lies), (:tile(2), :no_lies),
+  ])
+}
+
+// Judges a reading by the tiles' words alone.
+pub fn words_agree_with(carving: Carving, reading: [Verdict]) -> Bool {
+  Grid { columns, rows } = carving.grid
+  shaded = reading.map(verdict => verdict == :lie)
+  for tile, inscription in carving.inscriptions {
+    from = Viewpoint { wall: (columns, rows), me: (tile % columns, tile / columns) }
+    if reads_true(inscription.sentence.text(), from, shaded) == shaded[tile] { return false }
+  }
+
+  true
+}
+
+// Tries every way to shade the tiles.
+pub fn all_readings(carving: Carving) -> List<List<Verdict>> {
+  var readings = List<List<Verdict>>()
+  for bits in 0..(1 << carving.size()) {
+    reading = List.filled_by(carving.size(), tile => Verdict.all[(bits >> tile) & 1])
+    if words_agree_with(carving, reading) { readings.push(reading) }
+  }
+
+  readings
+}

@@ -1,0 +1,28 @@
+// What's believed about the tiles. A *reading* has a verdict for every tile, in reading order.
+// *Marks* are a reading in the making, where a tile that's still open has none.
+import ./grid { Tile }
+
+pub table Verdict | phrase: Str {
+  honest          | "is honest"
+  lie             | "lies"
+}
+
+pub fn Verdict.opposite(self) -> Verdict {
+  if self == :honest { :lie } else { :honest }
+}
+
+// Whether the reading is one way to finish these marks.
+pub fn completes(reading: [Verdict], marks: [Verdict?]) -> Bool {
+  reading.size == marks.size
+    and every tile in 0..marks.size { marks[tile] is none or marks[tile] == reading[tile] }
+}
+
+// How some tiles are marked so far.
+pub data Tally { lies: Size, open: Size }
+
+pub fn tally(tiles: [Tile], marks: [Verdict?]) -> Tally {
+  Tally {
+    lies: tiles.count(tile => marks[tile] == :lie),
+    open: tiles.count(tile => marks[tile] is none),
+  }
+}
