@@ -1,0 +1,108 @@
+// One step of reasoning: what follows from a single tile's statement, given the marks so far.
+import ./carving { Carving, Inscription }
+import ./grid { Tile }
+import ./verdict { Verdict, completes, tally }
+
+pub type Finding =
+  | nothing
+  // The speaker is open, but its statement is already sure to be true, or sure to be false.
+  | speaker_is(Verdict)
+  // The speaker's mark can stand only if every open tile that it names gets this verdict.
+  | rest_are(Verdict)
+  // The speaker's mark can't stand, however the open tiles turn out.
+  | contradiction
+
+// What a finding promises of any reading that agrees with the wall and completes the marks.
+spec fn is_borne_out(
+  finding: Finding,
+  speaker: Tile,
+  named: [Tile],
+  marks: [Verdict?],
+  reading: [Verdict],
+) -> Bool {
+  match finding {
+    :nothing => true
+    :speaker_is(verdict) => reading.get(speaker) == verdict
+    :rest_are(verdict) => every tile in named {
+      if tile < marks.size and marks[tile] is none { reading.get(tile) == verdict }
+    }
+    :contradiction => false
+  }
+}
+
+pub fn consult(carving: Carving, marks: [Verdict?], speaker: Tile) -> Finding {
+  claim every reading: List<Verdict> {
+    if carving.agrees_with(reading) and completes(reading, marks) {
+      is_borne_out(result, speaker, carving.inscriptions[speaker].named, marks, reading)
+    }
+  }
+
+  inscription = carving.inscriptions[speaker]
+  counted = tally(inscription.named, marks)
+  (fewest, most) = (Int(counted.lies), Int(counted.lies) + counted.open)
+  prove every reading: List<Verdict> {
+    if carving.agrees_with(reading) and completes(reading, marks) {
+      is_within(inscription.named, marks, reading, fewest, most)
+        and (reading[speaker] == :honest) == inscription.is_true(reading)
+    }
+  } by {
+    tally_bounds_the_lies(inscription.named, marks, reading, fewest, most)
+  }
+
+  mark = marks[speaker] else {
+    if not can_be(inscription, :lie, fewest, most) { return :speaker_is(:honest) }
+    if not can_be(inscription, :honest, fewest, most) { return :speaker_is(:lie) }
+    return :nothing
+  }
+
+  if not can_be(inscription, mark, fewest, most) { return :contradiction }
+  if counted.open == 0 { return :nothing }
+  if not can_be(inscription, mark, fewest + 1, most) { return :rest_are(:honest) }
+  if not can_be(inscription, mark, fewest, most - 1) { return :rest_are(:lie) }
+  :nothing
+}
+
+// Whether some number of lies, from `fewest` to `most`, would earn the inscription this verdict.
+fn can_be(inscription: Inscription, verdict: Verdict, fewest: Int, most: Int) -> Bool {
+  any lies in fewest..=most {
+    inscription.statement.amount.holds(lies, inscription.named.size) == (verdict == :honest)
+  }
+}
+
+// The lies are at their fewest only if every open tile is honest, and at their most only if all
+// lie.
+spec fn is_within(
+  tiles: [Tile],
+  marks: [Verdict?],
+  reading: [Verdict],
+  fewest: Int,
+  most: Int,
+) -> Bool {
+  require reading.size == marks.size and every tile in tiles { tile < marks.size }
+
+  lies = tiles.count(tile => reading[tile] == :lie)
+  fewest <= lies <= most and every tile in tiles {
+    if marks[tile] is none {
+      if reading[tile] == :lie { lies > fewest } else { lies < most }
+    }
+  }
+}
+
+proof fn tally_bounds_the_lies(
+  tiles: [Tile],
+  marks: [Verdict?],
+  reading: [Verdict],
+  fewest: Int,
+  most: Int,
+) {
+  require completes(reading, marks) and every tile in tiles { tile < marks.size }
+  require fewest == tiles.count(tile => marks[tile] == :lie)
+  require most == fewest + tiles.count(tile => marks[tile] is none)
+  claim is_within(tiles, marks, reading, fewest, most)
+
+  if tiles.last() is some(last) {
+    lie = if marks[last] == :lie { 1 } else { 0 }
+    open = if marks[last] is none { 1 } else { 0 }
+    tally_bounds_the_lies(tiles[..tiles.size - 1], marks, reading, fewest - lie, most - lie - open)
+  }
+}
