@@ -1,0 +1,70 @@
+// An argument by contradiction, and the proved check that decides whether one is valid.
+import ./carving { Carving }
+import ./grid { Tile }
+import ./inference { Finding, consult }
+import ./verdict { Verdict, completes }
+
+// Suppose that `tile` has the verdict `supposed`, and follow what each of `steps` says in turn.
+// Then the mark on `breaks_at` can't stand, so `tile` must have the opposite verdict.
+pub data Argument { tile: Tile, supposed: Verdict, steps: List<Tile>, breaks_at: Tile }
+
+// Going from one set of marks to the other rules out no reading that agrees with the carving.
+pub spec fn loses_no_reading(carving: Carving, before: [Verdict?], after: [Verdict?]) -> Bool {
+  after.size == before.size and every reading: List<Verdict> {
+    if carving.agrees_with(reading) and completes(reading, before) { completes(reading, after) }
+  }
+}
+
+// Adds whatever marks follow from this speaker's statement.
+pub fn follow(carving: Carving, edit marks: List<Verdict?>, speaker: Tile) -> ignorable Finding {
+  claim loses_no_reading(carving, old marks, marks)
+
+  finding = consult(carving, marks, speaker)
+  match finding {
+    :speaker_is(verdict) => marks[speaker] = verdict
+    :rest_are(verdict) => mark_open(edit marks, carving.inscriptions[speaker].named, verdict)
+    :nothing | :contradiction => {}
+  }
+
+  finding
+}
+
+fn mark_open(edit marks: List<Verdict?>, tiles: [Tile], verdict: Verdict) {
+  claim marks.size == old marks.size
+  claim every tile in 0..marks.size {
+    marks[tile]
+      == if (old marks)[tile] is none and tiles.has(tile) {
+        some(verdict)
+      } else {
+        (old marks)[tile]
+      }
+  }
+
+  for tile in tiles {
+    if marks[tile] is none { marks[tile] = verdict }
+  }
+}
+
+pub fn Argument.is_valid(self, carving: Carving, marks: [Verdict?]) -> Bool {
+  claim if result { rules_out(self, carving, marks) }
+
+  var supposed: List<Verdict?> = copy marks
+  supposed[@tile] = @supposed
+  spec start = supposed
+  for speaker in @steps {
+    invariant loses_no_reading(carving, start, supposed)
+
+    follow(carving, edit supposed, speaker)
+  }
+
+  consult(carving, supposed, @breaks_at) == :contradiction
+}
+
+// What the argument supposes is false in every reading that's still possible.
+pub spec fn rules_out(argument: Argument, carving: Carving, marks: [Verdict?]) -> Bool {
+  every reading: List<Verdict> {
+    if carving.agrees_with(reading) and completes(reading, marks) {
+      reading.get(argument.tile) == argument.supposed.opposite()
+    }
+  }
+}

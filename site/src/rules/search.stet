@@ -1,0 +1,49 @@
+// Finds the shortest argument on a wall. The search only proposes, and `is_valid` decides.
+import ./argument { Argument, follow, rules_out }
+import ./carving { Carving }
+import ./grid { Tile }
+import ./inference { consult }
+import ./verdict { Verdict }
+
+// Returns none if no open tile can be settled in `max_steps` steps.
+pub fn shortest_argument(carving: Carving, marks: [Verdict?], max_steps: Size) -> Argument? {
+  claim if result is some(argument) { rules_out(argument, carving, marks) }
+
+  argument = try propose(carving, marks, max_steps)
+  if not argument.is_valid(carving, marks) { panic("the search proposed an invalid argument") }
+  argument
+}
+
+fn propose(carving: Carving, marks: [Verdict?], max_steps: Size) -> Argument? {
+  for step_count in 0..=max_steps {
+    for tile, mark in marks {
+      if mark is not none { continue }
+      for supposed in Verdict.all {
+        var trial: List<Verdict?> = copy marks
+        trial[tile] = supposed
+        var steps = path_to_contradiction(carving, trial, step_count) else continue
+        breaks_at = steps.pop() else panic("a path ends with the tile that's contradicted")
+        return Argument { tile, supposed, steps, breaks_at }
+      }
+    }
+  }
+
+  none
+}
+
+// The speakers to follow from these marks, and last of all the one that's contradicted.
+fn path_to_contradiction(carving: Carving, marks: [Verdict?], steps_left: Int) -> List<Tile>? {
+  for speaker in 0..carving.size() {
+    finding = consult(carving, marks, speaker)
+    if finding == :contradiction { return [speaker] }
+    if finding == :nothing or steps_left == 0 { continue }
+
+    var next: List<Verdict?> = copy marks
+    follow(carving, edit next, speaker)
+    var path = path_to_contradiction(carving, next, steps_left - 1) else continue
+    path.insert(0, speaker)
+    return path
+  }
+
+  none
+}
