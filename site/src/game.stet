@@ -1,0 +1,22 @@
+// The state of play, and the moves that change it.
+import ./rules/board { Board, mark_after }
+import ./rules/catalog { Choice }
+import ./rules/grid { Tile }
+import ./rules/progress
+import ./rules/verdict { Verdict }
+
+pub var choice = Choice.hour(:first)
+pub live wall = @choice.wall()
+pub var board = Board(@wall.carving.size())
+pub live is_solved = progress.is_solved(@wall, @board.marks)
+
+pub fn mark(tile: Tile, verdict: Verdict?) {
+  if not @is_solved { @board.mark(tile, verdict) }
+}
+
+pub fn cycle(tile: Tile) { mark(tile, mark_after(@board.marks[tile])) }
+
+// Gives the tile this verdict, or clears it if it has that already.
+pub fn toggle(tile: Tile, verdict: Verdict) {
+  mark(tile, if @board.marks[tile] == verdict { none } else { verdict })
+}

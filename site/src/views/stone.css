@@ -1,0 +1,50 @@
+.stone {
+  --face: #c9a56d;
+  --bevel: inset 0 2px 0 #fff4, inset 0 -3px 0 #0003, 0 2px 3px #0006;
+  position: relative;
+  display: grid;
+  grid-template: auto 1fr / minmax(0, 1fr);
+  gap: 0;
+  padding: 0.4em 0.45em 0.5em;
+  border-radius: 5px;
+  background: var(--face) radial-gradient(at 25% 15%, #ffffff1c, #0000 60%, #00000014);
+  box-shadow: var(--bevel);
+  color: var(--ink);
+  font: 400 clamp(11px, var(--tile-width) * 0.112, 22px) / 1.15 var(--font-heading);
+  text-align: center;
+  white-space: normal;
+  cursor: pointer;
+  user-select: none;
+  touch-action: manipulation;
+  transition: background-color 0.18s, color 0.18s, box-shadow 0.12s, filter 0.18s;
+}
+
+/* No two blocks of sandstone are quite the same color. */
+.stone:where(:nth-of-type(3n)) { --face: #c59f66; }
+.stone:where(:nth-of-type(7n + 2)) { --face: #cdab76; }
+
+.stone[data-mark="honest"] { --face: #fff5d8; --inlay: #855708; }
+.stone[data-mark="lie"] { --face: #231f38; --inlay: #bfaef0; color: #e3dcf5; }
+.stone:active { translate: 0 1px; }
+
+.heading {
+  display: flex;
+  align-items: center;
+  gap: 0.35em;
+  height: 1.9em;
+  color: var(--inlay, #523716);
+  font: 700 max(9px, 0.66em) var(--font-sans);
+  letter-spacing: 0.05em;
+  text-transform: uppercase;
+}
+
+.sentence {
+  align-self: center;
+  padding-bottom: 0.3em;
+  text-wrap: balance;
+}
+
+@media (max-width: 560px) {
+  .stone { padding-inline: 3px; }
+  .verdict { display: none; }
+}
