@@ -1,4 +1,4 @@
-import test_tabs { css, open_tab }
+import test_tabs { css, open_blank_tab, open_tab }
 import ./player { enter_marks, is_won, shown_marks, stone }
 
 with test_tabs
@@ -34,4 +34,35 @@ test "a right click shades a tile, or clears its shading" {
     tab.right_click(stone("A2"))
     expect shown_marks(tab) == expected
   }
+}
+
+test "hovering lights up the tiles that a statement names, and counts their marks" {
+  tab = open_tab("/")
+  enter_marks(tab, ".H.L")
+  tab.hover(stone("A2"))
+  expect tab.texts(css(".named .label")) == ["A2", "B2"]
+  expect tab.texts(css(".plinth > *")) == ["A2 speaks of B2 and itself.", "1 lie, 0 honest, 1 open"]
+
+  tab.hover(stone("B2"))
+  expect tab.texts(css(".named .label")) == ["B1", "A2"]
+  expect tab.texts(css(".plinth > *")) == ["B2 speaks of B1 and A2.", "0 lies, 1 honest, 1 open"]
+
+  tab.hover(css("h1"))
+  expect tab.count(css(".named")) == 0 and tab.is_visible("2 of 4 tiles marked")
+}
+
+test "a tile's thumbnail fills in the tiles that it names" {
+  tab = open_tab("/")
+  expect tab.count(css("#tile-0 .filled")) == 2 and tab.count(css("#tile-0 .filled[y='10']")) == 2
+}
+
+test "a finger's first tap shows what a tile means, and its second marks it" {
+  tab = open_blank_tab()
+  tab.add_touch_screen()
+  tab.visit("/")
+  tab.tap(stone("B1"))
+  expect tab.texts(css(".named .label")) == ["B2"] and shown_marks(tab) == "...."
+  tab.tap(stone("B1"))
+  tab.tap(stone("A1"))
+  expect tab.texts(css(".named .label")) == ["A2", "B2"] and shown_marks(tab) == ".H.."
 }

@@ -10,6 +10,15 @@ pub live wall = @choice.wall()
 pub var board = Board(@wall.carving.size())
 pub live is_solved = progress.is_solved(@wall, @board.marks)
 
+// The tile that the pointer or the keyboard is on.
+pub var pointed: Tile? = none
+
+pub fn point_at(tile: Tile) { @pointed = tile }
+
+pub fn leave(tile: Tile) {
+  if @pointed == tile { @pointed = none }
+}
+
 pub fn mark(tile: Tile, verdict: Verdict?) {
   if not @is_solved { @board.mark(tile, verdict) }
 }

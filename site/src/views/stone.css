@@ -27,6 +27,20 @@
 .stone[data-mark="lie"] { --face: #231f38; --inlay: #bfaef0; color: #e3dcf5; }
 .stone:active { translate: 0 1px; }
 
+.stone.dimmed { filter: brightness(0.8) saturate(0.8); }
+.stone.speaking { z-index: 2; outline: 2px solid #fff; outline-offset: 0; }
+.stone.speaking.named { outline-offset: 3px; }
+
+.stone.named {
+  z-index: 1;
+  box-shadow: inset 0 0 0 1px #06403b, 0 0 0 3px var(--faience), 0 0 16px 3px #35e0d080;
+}
+
+.speaking b {
+  text-decoration: underline 0.14em #0fa395;
+  text-underline-offset: 0.14em;
+}
+
 .heading {
   display: flex;
   align-items: center;

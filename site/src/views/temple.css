@@ -57,12 +57,26 @@ h2 {
 }
 
 .plinth {
-  min-height: 62px;
-  margin-inline: -14px;
+  display: grid;
+  place-content: center;
+  height: 62px;
+  margin: 0 -14px;
+  padding-inline: 8px;
+  font-size: 0.85rem;
+  line-height: 1.3;
+  text-align: center;
   border-top: 3px solid #ecd09b;
   border-radius: 4px 4px 2px 2px;
   background: linear-gradient(#d9b77e, #bf9a60);
   box-shadow: 0 14px 22px -6px #000a;
+}
+
+.plinth b { font: 700 1.05rem var(--font-heading); }
+.for-touch { display: none; }
+
+@media (pointer: coarse) {
+  .for-mouse { display: none; }
+  .for-touch { display: inline; }
 }
 
 @media (max-width: 860px) {

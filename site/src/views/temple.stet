@@ -1,6 +1,7 @@
 // The wall, with its cornice and the names of its rows and columns.
 import ../game
-import ../rules/grid { column_letter }
+import ../rules/grid { Tile, column_letter }
+import ../rules/narration { how_they_stand, whom_it_names }
 import ./stone { Stone }
 
 pub view Temple() {
@@ -22,9 +23,26 @@ pub view Temple() {
         if grid.column_of(tile) == 0 {
           <span class="line-name" aria-hidden="true">"{grid.row_of(tile) + 1}"</span>
         }
-        <Stone tile={tile} inscription={inscription}/>
+        <Stone tile={tile} inscription={inscription} speaker={game.pointed}/>
       }
     </div>
-    <div class="plinth"></div>
+    <Plinth speaker={game.pointed}/>
   </section>
+}
+
+view Plinth(speaker: Tile?) {
+  carving = game.wall.carving
+
+  <p class="plinth">
+    if speaker is some(tile) {
+      <b>{whom_it_names(carving, tile)}</b>
+      <span>{how_they_stand(carving.inscriptions[tile].named, game.board.marks)}</span>
+    } else {
+      <b>"{game.board.marks.count(mark => mark is not none)} of {carving.size()} tiles marked"</b>
+      <span class="for-mouse">
+        "Hover to see what a tile means. Click for honest, again for a lie."
+      </span>
+      <span class="for-touch">"Tap a tile to see what it means. Tap again to mark it."</span>
+    }
+  </p>
 }

@@ -1,0 +1,25 @@
+// What the page says about tiles, apart from their own statements.
+import ./carving { Carving }
+import ./grid { Tile }
+import ./verdict { Verdict, tally }
+
+fn listed(names: [Text]) -> Text {
+  match names {
+    [] => ""
+    [only] => only
+    else => "{names[..names.size - 1].join(", ")} and {names[names.size - 1]}"
+  }
+}
+
+pub fn whom_it_names(carving: Carving, speaker: Tile) -> Text {
+  named = carving.inscriptions[speaker].named
+  var names = named.filter(tile => tile != speaker).map(tile => carving.grid.label(tile))
+  if named.has(speaker) { names.push("itself") }
+  "{carving.grid.label(speaker)} speaks of {listed(names)}."
+}
+
+pub fn how_they_stand(tiles: [Tile], marks: [Verdict?]) -> Text {
+  counted = tally(tiles, marks)
+  honest = tiles.size - counted.lies - counted.open
+  "{counted.lies.with_noun("lie", "lies")}, {honest} honest, {counted.open} open"
+}
