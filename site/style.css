@@ -9,10 +9,37 @@
   --lapis: #27458f;
   --faience: #35e0d0;
   --ember: #e5391f;
+  --papyrus: #fbf0d5;
   --night: #12102b;
 }
 
 body { background: var(--night); }
+
+/* Several files' views speak in the sphinx's bubble, so its styles are shared. */
+.speech {
+  position: relative;
+  display: grid;
+  gap: 10px;
+  padding: 16px 20px 18px;
+  border-radius: 14px;
+  background: var(--papyrus);
+  box-shadow: 0 8px 30px #0007;
+  color: var(--ink);
+  font: 1.06rem / 1.35 var(--font-heading);
+}
+
+.speech::after {
+  content: "";
+  position: absolute;
+  inset: calc(100% - 1px) auto auto 46%;
+  width: 30px;
+  height: 22px;
+  background: inherit;
+  clip-path: polygon(20% 0, 100% 0, 0 100%);
+}
+
+.speech h2 { margin: 0; font: 700 1.25rem / 1.2 var(--font-heading); }
+.speech p { margin: 0; }
 
 @media (prefers-reduced-motion: reduce) {
   *, ::before, ::after { animation: none !important; transition: none !important; }

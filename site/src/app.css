@@ -20,10 +20,21 @@ main {
   align-self: end;
 }
 
+aside {
+  display: flex;
+  flex-direction: column;
+  justify-content: end;
+  gap: 10px;
+}
+
+.figure { width: min(100%, 46dvh); margin-inline: auto; }
+
 @media (max-width: 860px) {
   main {
     grid-template: auto 1fr / minmax(0, 1fr);
     gap: 10px;
     padding: 0 4px 16px;
   }
+  aside { justify-content: start; width: min(100%, 560px); margin-inline: auto; }
+  .figure { width: 240px; }
 }

@@ -1,14 +1,21 @@
 import ./game
+import ./views/desert { Desert }
+import ./views/speech { Speech }
+import ./views/sphinx { Mood, Sphinx }
 import ./views/temple { Temple }
+
+live mood: Mood = if game.is_solved { :delighted } else { :calm }
 
 view Page() {
   <div class="page dark">
+    <Desert hour={1} is_dawn={game.is_solved}/>
     <header><h1>"The Sphinx’s Wall"</h1></header>
     <main>
       <div class="site"><Temple/></div>
-      <p role="status">
-        if game.is_solved { "The wall agrees with itself." }
-      </p>
+      <aside>
+        <Speech/>
+        <div class="figure"><Sphinx mood={@mood}/></div>
+      </aside>
     </main>
   </div>
 }

@@ -66,3 +66,10 @@ test "a finger's first tap shows what a tile means, and its second marks it" {
   tab.tap(stone("A1"))
   expect tab.texts(css(".named .label")) == ["A2", "B2"] and shown_marks(tab) == ".H.."
 }
+
+test "the sphinx is delighted once her wall is solved" {
+  tab = open_tab("/")
+  expect tab.name_of(css(".sphinx")) == "The sphinx looks calm"
+  enter_marks(tab, "HLLH")
+  expect tab.name_of(css(".sphinx")) == "The sphinx looks delighted"
+}

@@ -27,13 +27,14 @@
 .stone[data-mark="lie"] { --face: #231f38; --inlay: #bfaef0; color: #e3dcf5; }
 .stone:active { translate: 0 1px; }
 
-.stone.dimmed { filter: brightness(0.8) saturate(0.8); }
+.stone.dimmed { filter: brightness(0.83) sepia(0.18); }
 .stone.speaking { z-index: 2; outline: 2px solid #fff; outline-offset: 0; }
-.stone.speaking.named { outline-offset: 3px; }
 
+/* The ring is inside the tile, so that one between two named tiles doesn't seem named too. */
 .stone.named {
   z-index: 1;
-  box-shadow: inset 0 0 0 1px #06403b, 0 0 0 3px var(--faience), 0 0 16px 3px #35e0d080;
+  box-shadow: inset 0 0 0 3px var(--faience), inset 0 0 0 4px #06403b, inset 0 0 18px 2px #35e0d0a0,
+    0 0 0 1px var(--faience);
 }
 
 .speaking b {
