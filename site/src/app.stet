@@ -4,7 +4,13 @@ import ./views/speech { Speech }
 import ./views/sphinx { Mood, Sphinx }
 import ./views/temple { Temple }
 
-live mood: Mood = if game.is_solved { :delighted } else { :calm }
+live mood: Mood = if game.is_solved {
+  :delighted
+} else if game.cracked.size > 0 {
+  :troubled
+} else {
+  :calm
+}
 
 view Page() {
   <div class="page dark">

@@ -73,3 +73,18 @@ test "the sphinx is delighted once her wall is solved" {
   enter_marks(tab, "HLLH")
   expect tab.name_of(css(".sphinx")) == "The sphinx looks delighted"
 }
+
+test "a tile cracks while the marks contradict it, and the sphinx says why" {
+  tab = open_tab("/")
+  tab.click(stone("A2"))
+  expect tab.texts(css(".cracked .label")) == ["A2"]
+  expect tab.is_visible("A2 is marked honest, but your marks make “B2 and I both lie” false.")
+  tab.click(stone("A2"))
+  expect tab.count(css(".cracked")) == 0
+
+  enter_marks(tab, ".L.L")
+  expect tab.texts(css(".cracked .label")) == ["B1", "A2", "B2"]
+  expect tab.is_visible("3 tiles have cracked.")
+  tab.hover(stone("A2"))
+  expect tab.is_visible("A2 is marked as a lie, but your marks make “B2 and I both lie” true.")
+}

@@ -9,6 +9,7 @@ pub var choice = Choice.hour(:first)
 pub live wall = @choice.wall()
 pub var board = Board(@wall.carving.size())
 pub live is_solved = progress.is_solved(@wall, @board.marks)
+pub live cracked = progress.cracked_tiles(@wall, @board.marks)
 
 // The tile that the pointer or the keyboard is on.
 pub var pointed: Tile? = none

@@ -20,6 +20,9 @@ pub fn inscribe(statement: Statement, grid: Grid, speaker: Tile) -> Inscription?
 }
 
 pub fn Inscription.is_true(self, reading: [Verdict]) -> Bool {
+  require every tile in @named { tile < reading.size }
+  claim never panics
+
   @statement.amount.holds(@named.count(tile => reading[tile] == :lie), @named.size)
 }
 
@@ -43,8 +46,15 @@ pub fn Carving.size(self) -> Size { @inscriptions.size }
 pub fn Carving.no_marks(self) -> List<Verdict?> { List.filled(@size(), none) }
 
 // The rule of the game: a tile is shaded as a lie exactly when its statement is false.
+pub fn Carving.is_shaded_rightly(self, tile: Tile, reading: [Verdict]) -> Bool {
+  require tile < reading.size and reading.size == @size()
+  claim never panics
+
+  (reading[tile] == :lie) == not @inscriptions[tile].is_true(reading)
+}
+
 pub fn Carving.agrees_with(self, reading: [Verdict]) -> Bool {
-  reading.size == @size() and every tile in 0..@size() {
-    (reading[tile] == :lie) == not @inscriptions[tile].is_true(reading)
-  }
+  claim never panics
+
+  reading.size == @size() and every tile in 0..@size() { @is_shaded_rightly(tile, reading) }
 }

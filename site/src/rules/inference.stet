@@ -37,6 +37,14 @@ pub fn consult(carving: Carving, marks: [Verdict?], speaker: Tile) -> Finding {
     }
   }
 
+  // Once all the tiles that it names are marked, a speaker is contradicted just if it's mismarked.
+  spec said = carving.inscriptions[speaker]
+  claim if marks[speaker] is not none and said.named.count(tile => marks[tile] is none) == 0 {
+    lies = said.named.count(tile => marks[tile] == :lie)
+    is_true = said.statement.amount.holds(lies, said.named.size)
+    (result == :contradiction) == (is_true == (marks[speaker] == :lie))
+  }
+
   inscription = carving.inscriptions[speaker]
   counted = tally(inscription.named, marks)
   (fewest, most) = (Int(counted.lies), Int(counted.lies) + counted.open)

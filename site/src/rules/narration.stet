@@ -23,3 +23,17 @@ pub fn how_they_stand(tiles: [Tile], marks: [Verdict?]) -> Text {
   honest = tiles.size - counted.lies - counted.open
   "{counted.lies.with_noun("lie", "lies")}, {honest} honest, {counted.open} open"
 }
+
+pub fn labels_of(carving: Carving, tiles: [Tile]) -> Text {
+  listed(tiles.map(tile => carving.grid.label(tile)))
+}
+
+fn quoted(carving: Carving, speaker: Tile) -> Text {
+  sentence = carving.inscriptions[speaker].sentence
+  "“{sentence.subject} {sentence.predicate}”"
+}
+
+pub fn why_it_cracked(carving: Carving, marks: [Verdict?], tile: Tile) -> Text {
+  (marked, truth) = if marks[tile] == :honest { ("honest", "false") } else { ("as a lie", "true") }
+  "{carving.grid.label(tile)} is marked {marked}, but your marks make {quoted(carving, tile)} {truth}."
+}

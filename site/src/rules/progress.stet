@@ -1,5 +1,8 @@
 // Judges the player's marks.
-import ./verdict { Verdict }
+import ./carving { Carving }
+import ./grid { Tile }
+import ./inference { consult }
+import ./verdict { Verdict, completes }
 import ./wall { Wall }
 
 pub fn is_solved(wall: Wall, marks: [Verdict?]) -> Bool {
@@ -15,4 +18,64 @@ pub fn is_solved(wall: Wall, marks: [Verdict?]) -> Bool {
 
 fn spells_out(marks: [Verdict?], reading: [Verdict]) -> Bool {
   marks.size == reading.size and every tile in 0..marks.size { marks[tile] == reading[tile] }
+}
+
+// The tiles whose marks are contradicted by the other marks. This gives away nothing that the
+// player couldn't see, since it doesn't look at the solution.
+pub fn cracked_tiles(wall: Wall, marks: [Verdict?]) -> List<Tile> {
+  require marks.size == wall.carving.size()
+
+  // A player who has made no mistake never sees a crack.
+  claim if completes(wall.solution, marks) { result.is_empty() }
+
+  // A player who has marked every tile, and hasn't won, always sees one.
+  claim every reading: List<Verdict> {
+    if spells_out(marks, reading) and result.is_empty() { wall.carving.agrees_with(reading) }
+  }
+
+  var cracked = List<Tile>()
+  for tile in 0..marks.size {
+    invariant if completes(wall.solution, marks) { cracked.is_empty() }
+    invariant every reading: List<Verdict> {
+      if spells_out(marks, reading) and cracked.is_empty() {
+        every done in 0..tile { wall.carving.is_shaded_rightly(done, reading) }
+      }
+    }
+
+    if is_cracked(wall.carving, marks, tile) { cracked.push(tile) }
+  }
+
+  cracked
+}
+
+fn is_cracked(carving: Carving, marks: [Verdict?], tile: Tile) -> Bool {
+  require tile < marks.size and marks.size == carving.size()
+  claim every reading: List<Verdict> {
+    if spells_out(marks, reading) { result == not carving.is_shaded_rightly(tile, reading) }
+  }
+
+  spec named = carving.inscriptions[tile].named
+  prove every reading: List<Verdict> {
+    if spells_out(marks, reading) {
+      named.count(other => marks[other] is none) == 0
+        and named.count(other => marks[other] == :lie)
+          == named.count(other => reading[other] == :lie)
+    }
+  }
+
+  finding = consult(carving, marks, tile)
+  spec lies = named.count(other => marks[other] == :lie)
+  spec is_true = carving.inscriptions[tile].statement.amount.holds(lies, named.size)
+  prove every reading: List<Verdict> {
+    if spells_out(marks, reading) { carving.inscriptions[tile].is_true(reading) == is_true }
+  }
+
+  prove every reading: List<Verdict> {
+    if spells_out(marks, reading) {
+      marks[tile] == reading[tile]
+        and (finding == :contradiction) == (is_true == (reading[tile] == :lie))
+    }
+  }
+
+  finding == :contradiction
 }

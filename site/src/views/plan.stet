@@ -8,7 +8,7 @@ pub view Plan(grid: Grid, speaker: Tile, named: [Tile]) {
     for tile in 0..grid.size() {
       // The speaker is the round one.
       <rect
-        class.filled={named.has(tile)}
+        class.filled={named.has(Size(tile))}
         x={grid.column_of(tile) * pitch}
         y={grid.row_of(tile) * pitch}
         width="8"

@@ -42,6 +42,15 @@
   text-underline-offset: 0.14em;
 }
 
+.stone.cracked { z-index: 2; outline: 3px solid var(--ember); outline-offset: 0; animation: shudder 0.3s; }
+.crack { position: absolute; inset: 0; width: 100%; height: 100%; fill: var(--ember); }
+.heading, .sentence { position: relative; }
+
+@keyframes shudder {
+  25% { translate: -2px 0; }
+  75% { translate: 2px 0; }
+}
+
 .heading {
   display: flex;
   align-items: center;

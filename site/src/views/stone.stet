@@ -32,6 +32,7 @@ pub view Stone(tile: Tile, inscription: Inscription, speaker: Tile?) {
     class.speaking={speaker == tile}
     class.named={is_named}
     class.dimmed={speaker is not none and speaker != tile and not is_named}
+    class.cracked={game.cracked.has(tile)}
     data-mark={state_name(mark)}
     aria-label="{label}, {state_name(mark)}: {inscription.sentence.text()}"
     on.pointerenter={if not event.touch { game.point_at(tile) }}
@@ -43,6 +44,7 @@ pub view Stone(tile: Tile, inscription: Inscription, speaker: Tile?) {
     on.click={press()}
     on.contextmenu.prevent={game.toggle(tile, :lie)}
   >
+    if game.cracked.has(tile) { <Crack/> }
     <span class="heading">
       <span class="label">{label}</span>
       if mark is some(verdict) {
@@ -55,4 +57,13 @@ pub view Stone(tile: Tile, inscription: Inscription, speaker: Tile?) {
       <b>{inscription.sentence.subject}</b>" {inscription.sentence.predicate}."
     </span>
   </button>
+}
+
+// The fissures come in from the edges and stop short of the words.
+view Crack() {
+  <svg class="crack" viewBox="0 0 100 100" preserveAspectRatio="none" aria-hidden="true">
+    <path d="M58 0h7l-7 11 6 8-11 14 6-13-6-8Z"/>
+    <path d="M30 100l9-9-3-7 10-11-6 11 4 6 13-3 9 5-9-2-13 4-6 6Z"/>
+    <path d="M100 70v6l-8 3-3 8-9 2 7-4 3-9Z"/>
+  </svg>
 }
