@@ -28,7 +28,7 @@ pub fn labels_of(carving: Carving, tiles: [Tile]) -> Text {
   listed(tiles.map(tile => carving.grid.label(tile)))
 }
 
-fn quoted(carving: Carving, speaker: Tile) -> Text {
+pub fn quoted(carving: Carving, speaker: Tile) -> Text {
   sentence = carving.inscriptions[speaker].sentence
   "“{sentence.subject} {sentence.predicate}”"
 }

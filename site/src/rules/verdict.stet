@@ -2,9 +2,9 @@
 // *Marks* are a reading in the making, where a tile that's still open has none.
 import ./grid { Tile }
 
-pub table Verdict | phrase: Str {
-  honest          | "is honest"
-  lie             | "lies"
+pub table Verdict | truth: Str | of_one: Str | of_several: Str {
+  honest          | "true"     | "is honest" | "are honest"
+  lie             | "false"    | "lies"      | "lie"
 }
 
 pub fn Verdict.opposite(self) -> Verdict {

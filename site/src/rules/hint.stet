@@ -1,0 +1,38 @@
+// Decides what help to give.
+import ./argument { Argument }
+import ./grid { Tile }
+import ./search { shortest_argument }
+import ./verdict { Verdict, completes }
+import ./wall { Wall, longest_argument }
+
+// An argument from wrong marks could prove anything, so those are pointed out first.
+pub type Hint = mistakes(List<Tile>) | argument(Argument)
+
+// Returns none for a wall that's solved.
+pub fn hint_for(wall: Wall, marks: [Verdict?]) -> Hint? {
+  require marks.size == wall.solution.size
+
+  // Whatever the player has marked, a hint never leads to a wrong mark or questions a right one.
+  claim if result is some(:argument(argument)) {
+    wall.solution.get(argument.tile) == argument.supposed.opposite()
+  }
+
+  claim if result is some(:mistakes(tiles)) {
+    every tile in tiles {
+      tile < marks.size and marks[tile] == wall.solution[tile].opposite()
+    }
+  }
+
+  var mistakes = List<Tile>()
+  for tile, mark in marks {
+    invariant if mistakes.is_empty() {
+      every done in 0..tile { marks[done] is none or marks[done] == wall.solution[done] }
+    }
+
+    if mark == wall.solution[tile].opposite() { mistakes.push(tile) }
+  }
+
+  if not mistakes.is_empty() { return :mistakes(mistakes) }
+  prove completes(wall.solution, marks)
+  :argument(try shortest_argument(wall.carving, marks, longest_argument))
+}
