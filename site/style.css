@@ -40,6 +40,21 @@ body { background: var(--night); }
 
 .speech h2 { margin: 0; font: 700 1.25rem / 1.2 var(--font-heading); }
 .speech p { margin: 0; }
+.speech .aside { color: #6b5538; font-style: italic; }
+.speech footer { display: flex; flex-wrap: wrap; gap: 6px; margin-top: 2px; }
+.speech:focus-visible { outline: none; }
+
+.speech :is(button, .button) {
+  border: 1px solid #b99c68;
+  background: none;
+  box-shadow: none;
+  color: var(--ink);
+  font: 600 0.9rem var(--font-sans);
+}
+
+.speech :is(button, .button):hover { background: #0000000f; }
+.speech footer .primary { flex: 1; border-color: var(--lapis); background: var(--lapis); color: #fff; }
+.speech footer .primary:hover { background: #3558b0; }
 
 @media (prefers-reduced-motion: reduce) {
   *, ::before, ::after { animation: none !important; transition: none !important; }

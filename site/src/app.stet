@@ -1,11 +1,15 @@
 import ./game
+import ./lesson
 import ./views/desert { Desert }
 import ./views/speech { Speech }
 import ./views/sphinx { Mood, Sphinx }
 import ./views/temple { Temple }
+import ./views/tools { Tools }
 
 live mood: Mood = if game.is_solved {
   :delighted
+} else if lesson.advice is not none {
+  :pondering
 } else if game.cracked.size > 0 {
   :troubled
 } else {
@@ -21,6 +25,7 @@ view Page() {
       <aside>
         <Speech/>
         <div class="figure"><Sphinx mood={@mood}/></div>
+        <Tools/>
       </aside>
     </main>
   </div>

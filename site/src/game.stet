@@ -1,4 +1,5 @@
 // The state of play, and the moves that change it.
+import ./lesson
 import ./rules/board { Board, mark_after }
 import ./rules/catalog { Choice }
 import ./rules/grid { Tile }
@@ -16,12 +17,25 @@ pub var pointed: Tile? = none
 
 pub fn point_at(tile: Tile) { @pointed = tile }
 
+pub fn look_away() { @pointed = none }
+
 pub fn leave(tile: Tile) {
   if @pointed == tile { @pointed = none }
 }
 
-pub fn mark(tile: Tile, verdict: Verdict?) {
-  if not @is_solved { @board.mark(tile, verdict) }
+// Every move goes through here.
+fn play(move: fn(edit Board)) {
+  if @is_solved { return }
+  var next = copy @board
+  move(edit next)
+  @board = next
+  lesson.close()
+}
+
+pub fn mark(tile: Tile, verdict: Verdict?) { play((edit next) => next.mark(tile, verdict)) }
+
+pub fn clear(tiles: [Tile]) {
+  play((edit next) => for tile in tiles { next.mark(tile, none) })
 }
 
 pub fn cycle(tile: Tile) { mark(tile, mark_after(@board.marks[tile])) }

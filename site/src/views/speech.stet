@@ -1,11 +1,15 @@
 // What the sphinx has to say just now.
 import ../game
+import ../lesson
 import ../rules/narration { why_it_cracked }
+import ./advice { Advice }
 
 pub view Speech() {
-  <section class="speech" aria-label="The sphinx says" aria-live="polite">
+  <section class="speech" aria-label="The sphinx says" aria-live="polite" tabindex="-1">
     if game.is_solved {
       <Praise/>
+    } else if lesson.advice is some(hint) {
+      <Advice hint={hint}/>
     } else if game.cracked.size > 0 {
       <Cracks/>
     } else {

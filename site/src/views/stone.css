@@ -42,6 +42,21 @@
   text-underline-offset: 0.14em;
 }
 
+.stone.chalked {
+  background-image: repeating-linear-gradient(135deg, #0000 0 7px, #7c9cf038 0 11px);
+}
+
+.chalk-number {
+  position: absolute;
+  inset: auto auto -5px -5px;
+  width: 23px;
+  border: 2px solid #fff;
+  border-radius: 50%;
+  background: var(--lapis);
+  color: #fff;
+  font: 700 12px / 19px var(--font-sans);
+}
+
 .stone.cracked { z-index: 2; outline: 3px solid var(--ember); outline-offset: 0; animation: shudder 0.3s; }
 .crack { position: absolute; inset: 0; width: 100%; height: 100%; fill: var(--ember); }
 .heading, .sentence { position: relative; }

@@ -4,6 +4,7 @@ import ../game
 import ../rules/carving { Inscription }
 import ../rules/grid { Tile }
 import ../rules/verdict { Verdict }
+import ../showing { Face }
 import ./plan { Plan }
 
 table state_name(mark: Verdict?) -> Literal {
@@ -12,7 +13,7 @@ table state_name(mark: Verdict?) -> Literal {
   some(:lie)    => "lie"
 }
 
-pub view Stone(tile: Tile, inscription: Inscription, speaker: Tile?) {
+pub view Stone(tile: Tile, inscription: Inscription, face: Face) {
   // A finger can't hover, so its first tap on a tile only shows what the tile refers to.
   var is_first_tap = false
 
@@ -22,9 +23,10 @@ pub view Stone(tile: Tile, inscription: Inscription, speaker: Tile?) {
     game.point_at(tile)
   }
 
+  speaker = showing.speaker
   is_named = speaker is some(other) and game.wall.carving.inscriptions[other].named.has(tile)
   label = game.wall.carving.grid.label(tile)
-  mark = game.board.marks[tile]
+  mark = face.mark
 
   <button
     id="tile-{tile}"
@@ -32,7 +34,8 @@ pub view Stone(tile: Tile, inscription: Inscription, speaker: Tile?) {
     class.speaking={speaker == tile}
     class.named={is_named}
     class.dimmed={speaker is not none and speaker != tile and not is_named}
-    class.cracked={game.cracked.has(tile)}
+    class.cracked={face.is_cracked}
+    class.chalked={face.chalk_number is not none}
     data-mark={state_name(mark)}
     aria-label="{label}, {state_name(mark)}: {inscription.sentence.text()}"
     on.pointerenter={if not event.touch { game.point_at(tile) }}
@@ -44,7 +47,8 @@ pub view Stone(tile: Tile, inscription: Inscription, speaker: Tile?) {
     on.click={press()}
     on.contextmenu.prevent={game.toggle(tile, :lie)}
   >
-    if game.cracked.has(tile) { <Crack/> }
+    if face.is_cracked { <Crack/> }
+    if face.chalk_number is some(number) { <span class="chalk-number">"{number}"</span> }
     <span class="heading">
       <span class="label">{label}</span>
       if mark is some(verdict) {

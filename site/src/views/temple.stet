@@ -2,6 +2,7 @@
 import ../game
 import ../rules/grid { Tile, column_letter }
 import ../rules/narration { how_they_stand, whom_it_names }
+import ../showing
 import ./stone { Stone }
 
 pub view Temple() {
@@ -23,20 +24,22 @@ pub view Temple() {
         if grid.column_of(tile) == 0 {
           <span class="line-name" aria-hidden="true">"{grid.row_of(tile) + 1}"</span>
         }
-        <Stone tile={tile} inscription={inscription} speaker={game.pointed}/>
+        <Stone tile={tile} inscription={inscription} face={showing.faces[tile]}/>
       }
     </div>
-    <Plinth speaker={game.pointed}/>
+    <Plinth/>
   </section>
 }
 
-view Plinth(speaker: Tile?) {
+view Plinth() {
   carving = game.wall.carving
 
   <p class="plinth">
-    if speaker is some(tile) {
+    if showing.speaker is some(tile) {
       <b>{whom_it_names(carving, tile)}</b>
-      <span>{how_they_stand(carving.inscriptions[tile].named, game.board.marks)}</span>
+      <span>
+        {how_they_stand(carving.inscriptions[tile].named, showing.faces.map(face => face.mark))}
+      </span>
     } else {
       <b>"{game.board.marks.count(mark => mark is not none)} of {carving.size()} tiles marked"</b>
       <span class="for-mouse">

@@ -1,0 +1,39 @@
+// The hint that the sphinx is giving, and how far she has got with it.
+import ./game
+import ./rules/hint { Hint, hint_for }
+import ./rules/walkthrough { Beat, walk_through }
+
+// This is zero while no hint is open.
+var beats_told: Size = 0
+
+pub live advice: Hint? = if @beats_told > 0 { hint_for(game.wall, game.board.marks) } else { none }
+
+live beats: List<Beat> = match @advice {
+  some(:argument(argument)) => walk_through(argument, game.wall.carving, game.board.marks)
+  else => []
+}
+
+pub live told: List<Beat> = @beats[..min(@beats_told, @beats.size)]
+pub live is_finished = @beats_told >= @beats.size
+
+// Opens a hint, or tells its next beat, or at the end takes its advice.
+pub fn go_on() {
+  if game.is_solved { return }
+  game.look_away()
+  if @advice is none or not @is_finished {
+    @beats_told += 1
+    return
+  }
+
+  match @advice {
+    some(:argument(argument)) => game.mark(argument.tile, argument.supposed.opposite())
+    some(:mistakes(tiles)) => game.clear(tiles)
+    none => {}
+  }
+}
+
+pub fn go_back() {
+  if @beats_told > 1 { @beats_told -= 1 }
+}
+
+pub fn close() { @beats_told = 0 }

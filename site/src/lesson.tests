@@ -1,0 +1,56 @@
+import test_tabs { css, open_tab }
+import ./player { enter_marks, is_won, shown_marks, stone }
+
+with test_tabs
+
+test "a hint chalks its supposition, breaks it, and marks the opposite" {
+  tab = open_tab("/")
+  tab.click("Hint")
+  expect tab.texts(css(".beats li")) == ["Suppose that A2 is honest."]
+  expect shown_marks(tab) == "..H." and tab.texts(css(".chalked .label")) == ["A2"]
+  expect tab.count(css(".cracked")) == 0
+
+  tab.click("And then?")
+  expect tab.is_visible("That’s a contradiction, so A2 lies.")
+  expect tab.texts(css(".cracked .label")) == ["A2"]
+  expect tab.texts(css(".named .label")) == ["A2", "B2"]
+
+  tab.click("Mark A2")
+  expect shown_marks(tab) == "..L." and tab.count(css(".chalked, .cracked, .beats")) == 0
+}
+
+test "a hint can go back, and closing it leaves the wall as it was" {
+  tab = open_tab("/")
+  for button in ["Hint", "And then?", "Back"] { tab.click(button) }
+  expect tab.count(css(".beats li")) == 1 and tab.count(css(".cracked")) == 0
+  tab.click("Close")
+  expect shown_marks(tab) == "...."
+}
+
+test "marking a tile interrupts a hint, and the next one starts from the new marks" {
+  tab = open_tab("/")
+  tab.click("Hint")
+  tab.click("And then?")
+  tab.right_click(stone("A2"))
+  expect shown_marks(tab) == "..L." and tab.count(css(".beats")) == 0
+  tab.click("Hint")
+  expect tab.texts(css(".beats li")) == ["Suppose that B2 lies."]
+}
+
+test "a hint names the wrong marks, and clears only those" {
+  tab = open_tab("/")
+  enter_marks(tab, "LHL.")
+  tab.click("Hint")
+  expect tab.is_visible("I can’t reason from a wrong mark, and you have misjudged A1 and B1.")
+  tab.click("Clear 2 marks")
+  expect shown_marks(tab) == "..L."
+}
+
+test "hints alone solve a wall" {
+  tab = open_tab("/")
+  for label in ["A2", "B2", "A1", "B1"] {
+    for button in ["Hint", "And then?", "Mark {label}"] { tab.click(button) }
+  }
+
+  expect is_won(tab) and tab.is_disabled("Hint")
+}

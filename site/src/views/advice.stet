@@ -1,0 +1,55 @@
+// A hint, as the sphinx tells it.
+import ../game
+import ../lesson
+import ../rules/argument { Argument }
+import ../rules/grid { Tile }
+import ../rules/hint { Hint }
+import ../rules/narration { labels_of }
+import ../rules/walkthrough { conclusion }
+
+pub view Advice(hint: Hint) {
+  match hint {
+    :mistakes(tiles) => <Mistakes tiles={tiles}/>
+    :argument(argument) => <Walkthrough argument={argument}/>
+  }
+}
+
+view Mistakes(tiles: [Tile]) {
+  <h2>"Something has gone astray."</h2>
+  <p>
+    "I can’t reason from a wrong mark, and you have misjudged {labels_of(game.wall.carving, tiles)}."
+  </p>
+  <footer>
+    <button on.click={lesson.close()}>"Close"</button>
+    <button class="primary" autofocus on.click={lesson.go_on()}>
+      "Clear {tiles.size.with_noun("mark", "marks")}"
+    </button>
+  </footer>
+}
+
+view Walkthrough(argument: Argument) {
+  <ol class="beats">
+    for index, beat in lesson.told key index {
+      is_latest = index == lesson.told.size - 1
+      <li class.latest={is_latest} class.broken={is_latest and lesson.is_finished}>
+        if is_latest { {beat.text} } else { {beat.gist} }
+      </li>
+    }
+  </ol>
+  if lesson.is_finished {
+    <p class="conclusion">{conclusion(argument, game.wall.carving)}</p>
+  } else if lesson.told.size == 1 {
+    <p class="aside">"Can you see where that goes wrong?"</p>
+  }
+  <footer>
+    <button on.click={lesson.close()}>"Close"</button>
+    <button disabled={lesson.told.size == 1} on.click={lesson.go_back()}>"Back"</button>
+    <button class="primary" autofocus on.click={lesson.go_on()}>
+      if lesson.is_finished {
+        "Mark {game.wall.carving.grid.label(argument.tile)}"
+      } else {
+        "And then?"
+      }
+    </button>
+  </footer>
+}

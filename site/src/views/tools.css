@@ -1,0 +1,8 @@
+.tools { display: flex; gap: 6px; }
+button { flex: 1; min-height: 44px; }
+button.icon { flex: 0 0 44px; }
+
+/* On a narrow screen the tools stay next to the wall, where the bubble can't push them about. */
+@media (max-width: 860px) {
+  .tools { order: -1; }
+}
