@@ -1,14 +1,19 @@
 // The state of play, and the moves that change it.
+import storage
 import ./lesson
 import ./rules/board { Board, mark_after }
 import ./rules/catalog { Choice }
 import ./rules/grid { Tile }
+import ./rules/journal { Journal }
 import ./rules/progress
 import ./rules/verdict { Verdict }
 
+live saved = storage.slot("journal", Journal {}, on.outside_change: lesson.close())
+pub live journal = @saved.value
+
 pub var choice = Choice.hour(:first)
 pub live wall = @choice.wall()
-pub var board = Board(@wall.carving.size())
+pub live board = @journal.board_for(@choice, @wall.carving.size())
 pub live is_solved = progress.is_solved(@wall, @board.marks)
 pub live cracked = progress.cracked_tiles(@wall, @board.marks)
 
@@ -28,7 +33,12 @@ fn play(move: fn(edit Board)) {
   if @is_solved { return }
   var next = copy @board
   move(edit next)
-  @board = next
+  save(next)
+}
+
+fn save(next: Board) {
+  (played, is_won) = (@choice, progress.is_solved(@wall, next.marks))
+  @saved.change(it => it.record(played, next, is_won))
   lesson.close()
 }
 

@@ -1,8 +1,10 @@
 // The player's work on one wall.
+import json { Json }
 import ./grid { Tile }
 import ./verdict { Verdict }
 
 pub type Board { pub readonly marks: List<Verdict?> }
+pub Board is Json
 
 pub fn Board.new(size: Size) -> Board { Board { marks: List.filled(size, none) } }
 

@@ -1,0 +1,27 @@
+// Everything that's saved between visits.
+import json { Json }
+import ./board { Board }
+import ./catalog { Choice, Hour }
+
+// Both fields go by a wall's code. A wall stays in `solved` even if it's started over.
+pub data Journal { boards: Map<Text, Board> = Map(), solved: List<Text> = [] }
+Journal is Json
+
+// A saved board of the wrong size was edited by hand or by another version, so it's ignored.
+pub fn Journal.board_for(self, choice: Choice, size: Size) -> Board {
+  claim result.marks.size == size
+
+  if @boards.get(choice.code()) is some(board) and board.marks.size == size { return board }
+  Board(size)
+}
+
+pub fn Journal.record(edit self, choice: Choice, board: Board, is_solved: Bool) {
+  @boards[choice.code()] = board
+  if is_solved and not @has_solved(choice) { @solved.push(choice.code()) }
+}
+
+pub fn Journal.has_solved(self, choice: Choice) -> Bool { @solved.has(choice.code()) }
+
+pub fn Journal.unsolved_hours(self) -> List<Hour> {
+  Hour.all.filter(hour => not @has_solved(:hour(hour)))
+}
