@@ -1,10 +1,15 @@
+import site
+import widgets/toasts
 import ./game
 import ./lesson
 import ./views/desert { Desert }
+import ./views/masthead { Masthead }
 import ./views/speech { Speech }
 import ./views/sphinx { Mood, Sphinx }
 import ./views/temple { Temple }
 import ./views/tools { Tools }
+
+const config = site.Config { base: "./" }
 
 live mood: Mood = if game.is_solved {
   :delighted
@@ -16,10 +21,22 @@ live mood: Mood = if game.is_solved {
   :calm
 }
 
+// A wall outside the twelve hours is a night in itself, so solving it brings the dawn.
+live hour = if game.choice is :hour(chosen) { chosen.number() } else { 11 }
+
+live is_dawn =
+  game.is_solved and (game.choice is not :hour(_) or game.journal.unsolved_hours().is_empty())
+
+task report_broken_link {
+  run while game.is_link_broken
+
+  toasts.show("That link names no wall, so here is another.", kind: :warning)
+}
+
 view Page() {
   <div class="page dark">
-    <Desert hour={1} is_dawn={game.is_solved}/>
-    <header><h1>"The Sphinx’s Wall"</h1></header>
+    <Desert hour={@hour} is_dawn={@is_dawn}/>
+    <Masthead/>
     <main>
       <div class="site"><Temple/></div>
       <aside>
@@ -28,5 +45,6 @@ view Page() {
         <Tools/>
       </aside>
     </main>
+    <toasts.ToastList/>
   </div>
 }

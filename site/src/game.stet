@@ -1,8 +1,9 @@
 // The state of play, and the moves that change it.
+import router
 import storage
 import ./lesson
 import ./rules/board { Board, mark_after }
-import ./rules/catalog { Choice }
+import ./rules/catalog { Choice, Scale }
 import ./rules/grid { Tile }
 import ./rules/journal { Journal }
 import ./rules/progress
@@ -11,7 +12,13 @@ import ./rules/verdict { Verdict }
 live saved = storage.slot("journal", Journal {}, on.outside_change: lesson.close())
 pub live journal = @saved.value
 
-pub var choice = Choice.hour(:first)
+// This is settled as the page opens, so that winning a wall doesn't whisk it away.
+var first_choice = Choice.hour(@journal.unsolved_hours().first() else :twelfth)
+
+live linked_choice = Choice.from_code(router.query("wall") else "")
+pub live is_link_broken = router.query("wall") is not none and @linked_choice is none
+
+pub live choice = @linked_choice else @first_choice
 pub live wall = @choice.wall()
 pub live board = @journal.board_for(@choice, @wall.carving.size())
 pub live is_solved = progress.is_solved(@wall, @board.marks)
@@ -19,6 +26,17 @@ pub live cracked = progress.cracked_tiles(@wall, @board.marks)
 
 // The tile that the pointer or the keyboard is on.
 pub var pointed: Tile? = none
+
+task arrive {
+  restart on @choice
+
+  look_away()
+  lesson.close()
+}
+
+pub fn open(next: Choice) { router.push("?wall={next.code()}") }
+
+pub fn open_fresh(scale: Scale) { open(:fresh(scale, u32(Random.below(100_000)))) }
 
 pub fn point_at(tile: Tile) { @pointed = tile }
 

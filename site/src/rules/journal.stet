@@ -25,3 +25,10 @@ pub fn Journal.has_solved(self, choice: Choice) -> Bool { @solved.has(choice.cod
 pub fn Journal.unsolved_hours(self) -> List<Hour> {
   Hour.all.filter(hour => not @has_solved(:hour(hour)))
 }
+
+// The first unsolved hour after this one, or else one that was skipped.
+pub fn Journal.hour_after(self, hour: Hour) -> Hour? {
+  unsolved = @unsolved_hours()
+  later = unsolved.first_where(other => other.number() > hour.number()) else return unsolved.first()
+  later
+}

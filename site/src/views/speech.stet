@@ -1,8 +1,10 @@
 // What the sphinx has to say just now.
 import ../game
 import ../lesson
+import ../rules/catalog { Scale }
 import ../rules/narration { why_it_cracked }
 import ./advice { Advice }
+import ./greetings { greeting_for }
 
 pub view Speech() {
   <section class="speech" aria-label="The sphinx says" aria-live="polite" tabindex="-1">
@@ -19,10 +21,10 @@ pub view Speech() {
 }
 
 view Greeting() {
-  <h2>"Which of my tiles lie?"</h2>
-  <p>
-    "I carved this wall, and I can no longer solve it. Mark each true tile honest, and shade each false one, until the whole wall agrees with itself."
-  </p>
+  (heading, words) = greeting_for(game.choice)
+
+  <h2>{heading}</h2>
+  <p>{words}</p>
 }
 
 view Cracks() {
@@ -40,5 +42,26 @@ view Cracks() {
 }
 
 view Praise() {
+  found = "You unmasked its {game.wall.solution.count(verdict => verdict == :lie)} lies."
+
   <h2>"The wall agrees with itself."</h2>
+  if game.choice is :hour(hour) and game.journal.hour_after(hour) is some(next) {
+    walls_left = game.journal.unsolved_hours().size.with_noun("wall", "walls")
+    <p>"{found} That leaves {walls_left} before dawn."</p>
+    <footer>
+      <button class="primary" on.click={game.open(:hour(next))}>
+        "On to the {next.ordinal} Hour"
+      </button>
+    </footer>
+  } else {
+    scale = if game.choice is :fresh(played, _) { played } else { Scale.shrine }
+    <p>
+      "{found} And look, here comes the sun. You may pass, traveler, unless you would like another."
+    </p>
+    <footer>
+      <button class="primary" on.click={game.open_fresh(scale)}>
+        "Carve me a new {scale.name}"
+      </button>
+    </footer>
+  }
 }
