@@ -1,5 +1,6 @@
 import site
 import widgets/toasts
+import widgets/tooltips
 import ./game
 import ./lesson
 import ./views/desert { Desert }
@@ -46,5 +47,6 @@ view Page() {
       </aside>
     </main>
     <toasts.ToastList/>
+    <tooltips.Tooltips/>
   </div>
 }

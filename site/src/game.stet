@@ -1,6 +1,7 @@
 // The state of play, and the moves that change it.
 import router
 import storage
+import extra/undo
 import ./lesson
 import ./rules/board { Board, mark_after }
 import ./rules/catalog { Choice, Scale }
@@ -9,7 +10,7 @@ import ./rules/journal { Journal }
 import ./rules/progress
 import ./rules/verdict { Verdict }
 
-live saved = storage.slot("journal", Journal {}, on.outside_change: lesson.close())
+live saved = storage.slot("journal", Journal {}, on.outside_change: forget_the_past())
 pub live journal = @saved.value
 
 // This is settled as the page opens, so that winning a wall doesn't whisk it away.
@@ -24,6 +25,11 @@ pub live board = @journal.board_for(@choice, @wall.carving.size())
 pub live is_solved = progress.is_solved(@wall, @board.marks)
 pub live cracked = progress.cracked_tiles(@wall, @board.marks)
 
+var history = undo.History<Board>.new()
+pub live can_undo = @history.can_undo() and not @is_solved
+pub live can_redo = @history.can_redo() and not @is_solved
+pub live is_blank = @board.marks.all(mark => mark is none)
+
 // The tile that the pointer or the keyboard is on.
 pub var pointed: Tile? = none
 
@@ -31,6 +37,12 @@ task arrive {
   restart on @choice
 
   look_away()
+  forget_the_past()
+}
+
+// Old moves and hints make no sense on another wall, or on one that another tab has changed.
+fn forget_the_past() {
+  @history.clear()
   lesson.close()
 }
 
@@ -46,12 +58,29 @@ pub fn leave(tile: Tile) {
   if @pointed == tile { @pointed = none }
 }
 
-// Every move goes through here.
+// Makes a move that can be undone.
 fn play(move: fn(edit Board)) {
   if @is_solved { return }
   var next = copy @board
-  move(edit next)
+  @history.change(edit next, move)
   save(next)
+}
+
+// This is the one move that's allowed on a solved wall.
+pub fn start_over() {
+  if @is_blank { return }
+  @history.record(@board)
+  save(Board(@wall.carving.size()))
+}
+
+pub fn undo_move() {
+  var next = copy @board
+  if @can_undo and @history.undo(edit next) { save(next) }
+}
+
+pub fn redo_move() {
+  var next = copy @board
+  if @can_redo and @history.redo(edit next) { save(next) }
 }
 
 fn save(next: Board) {

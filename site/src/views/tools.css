@@ -1,5 +1,7 @@
 .tools { display: flex; gap: 6px; }
 button { flex: 1; min-height: 44px; }
+button:not(.primary) { border: 1px solid #ffffff30; background: #1c1945; }
+button:not(.primary):enabled:hover { background: #2e2968; }
 button.icon { flex: 0 0 44px; }
 
 /* On a narrow screen the tools stay next to the wall, where the bubble can't push them about. */

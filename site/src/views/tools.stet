@@ -12,5 +12,32 @@ pub view Tools() {
     >
       <Icon name={icons.lightbulb}/>"Hint"
     </button>
+    <button
+      class="icon"
+      aria-label="Undo"
+      data-tip="Undo"
+      disabled={not game.can_undo}
+      on.click={game.undo_move()}
+    >
+      <Icon name={icons.undo_2}/>
+    </button>
+    <button
+      class="icon"
+      aria-label="Redo"
+      data-tip="Redo"
+      disabled={not game.can_redo}
+      on.click={game.redo_move()}
+    >
+      <Icon name={icons.redo_2}/>
+    </button>
+    <button
+      class="icon"
+      aria-label="Start over"
+      data-tip="Start over"
+      disabled={game.is_blank}
+      on.click={game.start_over()}
+    >
+      <Icon name={icons.brush_cleaning}/>
+    </button>
   </div>
 }
