@@ -2,6 +2,7 @@
 import router
 import storage
 import extra/undo
+import widgets/toasts
 import ./lesson
 import ./rules/board { Board, mark_after }
 import ./rules/catalog { Choice, Scale }
@@ -83,13 +84,23 @@ pub fn redo_move() {
   if @can_redo and @history.redo(edit next) { save(next) }
 }
 
-fn save(next: Board) {
+fn save(take next: Board) {
   (played, is_won) = (@choice, progress.is_solved(@wall, next.marks))
+  if is_won { next.keep_chalk() }
   @saved.change(it => it.record(played, next, is_won))
   lesson.close()
 }
 
-pub fn mark(tile: Tile, verdict: Verdict?) { play((edit next) => next.mark(tile, verdict)) }
+pub fn mark(tile: Tile, verdict: Verdict?) {
+  if @board.is_locked(tile) { toasts.show("Chalk only goes on open tiles.") }
+  play((edit next) => next.mark(tile, verdict))
+}
+
+pub fn suppose() { play((edit next) => next.suppose()) }
+
+pub fn keep_chalk() { play((edit next) => next.keep_chalk()) }
+
+pub fn rub_out() { play((edit next) => next.rub_out()) }
 
 pub fn clear(tiles: [Tile]) {
   play((edit next) => for tile in tiles { next.mark(tile, none) })

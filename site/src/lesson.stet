@@ -16,9 +16,12 @@ live beats: List<Beat> = match @advice {
 pub live told: List<Beat> = @beats[..min(@beats_told, @beats.size)]
 pub live is_finished = @beats_told >= @beats.size
 
+// The sphinx won't argue from the player's chalk, which is often wrong on purpose.
+pub live can_help = not game.is_solved and not game.board.is_supposing
+
 // Opens a hint, or tells its next beat, or at the end takes its advice.
 pub fn go_on() {
-  if game.is_solved { return }
+  if not @can_help { return }
   game.look_away()
   if @advice is none or not @is_finished {
     @beats_told += 1

@@ -24,6 +24,7 @@ live cracked: List<Tile> = match lesson.advice {
 
 fn drawn_faces() -> List<Face> {
   var drawn = game.board.marks.map(mark => Face { mark })
+  for index, tile in game.board.chalked { drawn[tile].chalk_number = index + 1 }
   for index, beat in lesson.told {
     for (tile, verdict) in beat.chalked {
       drawn[tile] = Face { mark: verdict, chalk_number: index + 1 }

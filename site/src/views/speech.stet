@@ -14,8 +14,21 @@ pub view Speech() {
       <Advice hint={hint}/>
     } else if game.cracked.size > 0 {
       <Cracks/>
+    } else if game.board.is_supposing {
+      <h2>"Let us suppose."</h2>
+      <p>
+        "Your new marks are only chalk. Guess one tile, and mark what must follow. If that cracks a tile, the guess was wrong."
+      </p>
     } else {
       <Greeting/>
+    }
+    if game.board.is_supposing {
+      <footer>
+        <button disabled={game.board.chalked.is_empty()} on.click={game.keep_chalk()}>
+          "Keep it"
+        </button>
+        <button class="primary" on.click={game.rub_out()}>"Rub it out"</button>
+      </footer>
     }
   </section>
 }

@@ -7,10 +7,17 @@ pub view Tools() {
   <div class="tools" role="group" aria-label="Tools">
     <button
       class="primary"
-      disabled={game.is_solved or lesson.advice is not none}
+      disabled={not lesson.can_help or lesson.advice is not none}
       on.click={lesson.go_on()}
     >
       <Icon name={icons.lightbulb}/>"Hint"
+    </button>
+    <button
+      data-tip="Try out marks in chalk"
+      disabled={game.is_solved or game.board.is_supposing}
+      on.click={game.suppose()}
+    >
+      <Icon name={icons.pencil}/>"Suppose"
     </button>
     <button
       class="icon"
