@@ -2,6 +2,7 @@ import site
 import widgets/toasts
 import widgets/tooltips
 import ./game
+import ./keys
 import ./lesson
 import ./views/desert { Desert }
 import ./views/masthead { Masthead }
@@ -35,7 +36,7 @@ task report_broken_link {
 }
 
 view Page() {
-  <div class="page dark">
+  <div class="page dark" on.keydown={keys.press(event)}>
     <Desert hour={@hour} is_dawn={@is_dawn}/>
     <Masthead/>
     <main>

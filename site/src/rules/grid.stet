@@ -27,6 +27,13 @@ pub fn Grid.are_neighbors(self, a: Tile, b: Tile) -> Bool {
   (@row_of(a) - @row_of(b)).abs() + (@column_of(a) - @column_of(b)).abs() == 1
 }
 
+// The tile that's this far from another, or the nearest to that if it's off the wall.
+pub fn Grid.step(self, from: Tile, across: Int, down: Int) -> Tile {
+  row = (@row_of(from) + down).clamp(0, @rows - 1)
+  column = (@column_of(from) + across).clamp(0, @columns - 1)
+  row * @columns + column
+}
+
 pub table column_letter(column: Line) -> Str {
   0    => "A"
   1    => "B"

@@ -2,10 +2,12 @@
 import icons { Icon }
 import ../game
 import ../rules/catalog { Choice, Hour }
+import ./help { Help }
 import ./more_walls { MoreWalls }
 
 pub view Masthead() {
   var is_choosing = false
+  var is_reading_help = false
 
   <header>
     <h1>"The Sphinx’s Wall"</h1>
@@ -16,8 +18,17 @@ pub view Masthead() {
       <button class="ghost" on.click={@is_choosing = true}>
         <Icon name={icons.pyramid}/>"More walls"
       </button>
+      <button
+        class="ghost icon"
+        aria-label="How to play"
+        data-tip="How to play"
+        on.click={@is_reading_help = true}
+      >
+        <Icon name={icons.circle_question_mark}/>
+      </button>
     </div>
   </header>
+  if @is_reading_help { <Help on.close={@is_reading_help = false}/> }
   if @is_choosing { <MoreWalls on.close={@is_choosing = false}/> }
 }
 

@@ -1,0 +1,29 @@
+import test_tabs { css, open_tab }
+import ./player { is_won, shown_marks, stone }
+
+with test_tabs
+
+test "a wall can be solved from the keyboard, whose arrows stop at the edges" {
+  tab = open_tab("/")
+  for key in ["right", "t", "right", "right", "f", "down", "down", "enter"] { tab.press(key) }
+  expect shown_marks(tab) == "HL.H" and tab.is_focused(stone("B2"))
+  tab.press("backspace")
+  expect shown_marks(tab) == "HL.."
+  for key in ["ctrl+z", "left", "f"] { tab.press(key) }
+  expect is_won(tab)
+}
+
+test "H walks through a hint, Escape closes one, and there's none while supposing" {
+  tab = open_tab("/")
+  for key in ["h", "h", "h", "h", "escape", "s", "h"] { tab.press(key) }
+  expect shown_marks(tab) == "..L." and tab.count(css(".beats")) == 0
+}
+
+test "the help lists the keys, which do nothing while it's open" {
+  tab = open_tab("/")
+  tab.click("How to play")
+  expect tab.is_visible("Mark as a lie")
+  tab.press("h")
+  tab.click("Back to the wall")
+  expect shown_marks(tab) == "...."
+}
