@@ -35,6 +35,7 @@ test "marking a tile interrupts a hint, and the next one starts from the new mar
   expect shown_marks(tab) == "..L." and tab.count(css(".beats")) == 0
   tab.click("Hint")
   expect tab.texts(css(".beats li")) == ["Suppose that B2 lies."]
+  expect tab.is_visible("Now read A2. Can you see where this leads?")
 }
 
 test "a hint names the wrong marks, and clears only those" {

@@ -13,9 +13,11 @@ pub fn walk_through(argument: Argument, carving: Carving, marks: [Verdict?]) -> 
   var trial: List<Verdict?> = copy marks
   trial[tile] = supposed
 
+  // The opening lights up the first statement that the argument uses, as a nudge.
+  lead = steps.first() else breaks_at
   opening = "Suppose that {judged(carving, [tile], supposed)}."
   var beats: List<Beat> = [
-    Beat { text: opening, gist: opening, speaker: tile, chalked: [(tile, supposed)] },
+    Beat { text: opening, gist: opening, speaker: lead, chalked: [(tile, supposed)] },
   ]
   for speaker in steps { beats.push(consequence(carving, edit trial, speaker)) }
   beats.push(contradiction(carving, trial, breaks_at))

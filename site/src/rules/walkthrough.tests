@@ -10,7 +10,7 @@ test "a walkthrough gives the reason for each step, and ends in the contradictio
     "B2 is honest, so “Column A holds only lies” must be true. But A2 is honest while A1 lies, which makes it false.",
   ]
   expect beats.flat_map(beat => beat.chalked) == [(2, :honest), (1, :lie), (3, :honest)]
-  expect beats.map(beat => beat.speaker) == [2, 1, 2, 3]
+  expect beats.map(beat => beat.speaker) == [1, 1, 2, 3]
   expect conclusion(argument, fair_sample()) == "That’s a contradiction, so A2 lies."
 }
 

@@ -38,8 +38,10 @@ view Walkthrough(argument: Argument) {
   </ol>
   if lesson.is_finished {
     <p class="conclusion">{conclusion(argument, game.wall.carving)}</p>
-  } else if lesson.told.size == 1 {
-    <p class="aside">"Can you see where that goes wrong?"</p>
+  } else if lesson.told is [opening] {
+    <p class="aside">
+      "Now read {game.wall.carving.grid.label(opening.speaker)}. Can you see where this leads?"
+    </p>
   }
   <footer>
     <button on.click={lesson.close()}>"Close"</button>
