@@ -72,6 +72,7 @@ test "the sphinx is delighted once her wall is solved" {
   expect tab.name_of(css(".sphinx")) == "The sphinx looks calm"
   enter_marks(tab, "HLLH")
   expect tab.name_of(css(".sphinx")) == "The sphinx looks delighted"
+  expect tab.texts(css(".gilded .label")) == ["A1", "B2"]
 }
 
 test "a tile cracks while the marks contradict it, and the sphinx says why" {

@@ -42,6 +42,14 @@
   text-underline-offset: 0.14em;
 }
 
+/* When the wall is solved, gold runs through the honest tiles in reading order. */
+.stone.gilded { --face: #ffd970; animation: gild 1s calc(var(--order) * 45ms) backwards; }
+
+@keyframes gild {
+  from { background-color: #fff5d8; }
+  40% { background-color: #fff; box-shadow: 0 0 34px 8px #ffd970; }
+}
+
 .stone.chalked {
   background-image: repeating-linear-gradient(135deg, #0000 0 7px, #7c9cf038 0 11px);
 }

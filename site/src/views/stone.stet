@@ -33,9 +33,11 @@ pub view Stone(tile: Tile, inscription: Inscription, face: Face) {
     class="plain stone"
     class.speaking={speaker == tile}
     class.named={is_named}
-    class.dimmed={speaker is not none and speaker != tile and not is_named}
+    class.dimmed={speaker is not none and speaker != tile and not is_named and not game.is_solved}
     class.cracked={face.is_cracked}
     class.chalked={face.chalk_number is not none}
+    class.gilded={game.is_solved and mark == :honest}
+    style.--order={tile}
     data-mark={state_name(mark)}
     aria-label="{label}, {state_name(mark)}: {inscription.sentence.text()}"
     on.pointerenter={if not event.touch { game.point_at(tile) }}

@@ -7,6 +7,7 @@
     var(--tile-height) * 1.3,
     (100cqw - 2 * var(--edge) - 28px) / var(--columns) - var(--joint)
   );
+  position: relative;
   width: min-content;
   margin-inline: auto;
   color: var(--ink);
@@ -39,6 +40,9 @@ h2 {
   text-transform: uppercase;
   white-space: nowrap;
 }
+
+.cornice.crowned { background: #171433; }
+.crowned h2 { opacity: 0; }
 
 .masonry {
   display: grid;

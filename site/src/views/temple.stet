@@ -4,6 +4,7 @@ import ../rules/grid { Tile, column_letter }
 import ../rules/narration { how_they_stand, whom_it_names }
 import ../showing
 import ./stone { Stone }
+import ./winged_sun { WingedSun }
 
 pub view Temple() {
   grid = game.wall.carving.grid
@@ -14,7 +15,8 @@ pub view Temple() {
     style.--columns={grid.columns}
     style.--rows={grid.rows}
   >
-    <div class="cornice"><h2>{game.choice.title()}</h2></div>
+    if game.is_solved { <WingedSun/> }
+    <div class="cornice" class.crowned={game.is_solved}><h2>{game.choice.title()}</h2></div>
     <div class="masonry">
       <span></span>
       for column in 0..grid.columns {
@@ -40,6 +42,8 @@ view Plinth() {
       <span>
         {how_they_stand(carving.inscriptions[tile].named, showing.faces.map(face => face.mark))}
       </span>
+    } else if game.is_solved {
+      <b>"{game.choice.title()} is solved."</b>
     } else {
       <b>"{game.board.marks.count(mark => mark is not none)} of {carving.size()} tiles marked"</b>
       <span class="for-mouse">
