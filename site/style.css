@@ -15,6 +15,9 @@
 
 body { background: var(--night); }
 
+dialog { border-color: #f2c75c60; background: #1a1740; }
+dialog h2 { color: var(--gold); font: 700 1.4rem var(--font-heading); }
+
 /* Several files' views speak in the sphinx's bubble, so its styles are shared. */
 .speech {
   position: relative;
@@ -55,6 +58,10 @@ body { background: var(--night); }
 .speech :is(button, .button):hover { background: #0000000f; }
 .speech footer .primary { flex: 1; border-color: var(--lapis); background: var(--lapis); color: #fff; }
 .speech footer .primary:hover { background: #3558b0; }
+
+@media (max-width: 560px) {
+  .speech { gap: 6px; padding: 12px 14px; font-size: 1rem; }
+}
 
 @media (prefers-reduced-motion: reduce) {
   *, ::before, ::after { animation: none !important; transition: none !important; }

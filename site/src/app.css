@@ -4,6 +4,7 @@
   display: grid;
   grid-template: auto 1fr / minmax(0, 1fr);
   min-height: 100dvh;
+  background: var(--night);
 }
 
 main {

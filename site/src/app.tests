@@ -89,3 +89,16 @@ test "a tile cracks while the marks contradict it, and the sphinx says why" {
   tab.hover(stone("A2"))
   expect tab.is_visible("A2 is marked as a lie, but your marks make “B2 and I both lie” true.")
 }
+
+test "the largest wall fits a small phone, and a laptop without scrolling" {
+  set_time_limit(120s)
+  tab = open_tab("/?wall=hour-12")
+  tab.resize(360, 740)
+  expect not tab.overflows_horizontally(css("html"))
+  for tile in 0..25 {
+    expect not tab.overflows_horizontally(css("#tile-{tile} .sentence"))
+  }
+
+  tab.resize(1366, 700)
+  expect tab.bounding_box(css(".page")).height == 700.0
+}

@@ -30,3 +30,8 @@ li::before {
 .latest { color: inherit; }
 .broken::before { content: "!"; background: var(--ember); }
 .conclusion { font-weight: 700; }
+
+/* A phone drops the middle beats, which the wall shows anyway. They must still be counted. */
+@media (max-width: 560px) {
+  li:not(:first-child, .latest) { position: absolute; visibility: hidden; }
+}

@@ -17,7 +17,7 @@ const stars: List<Star> = scatter_stars()
 // The moon crosses the sky as `hour` goes from 1 to 12.
 pub view Desert(hour: Int, is_dawn: Bool) {
   moon_x = 130 + 106 * hour
-  moon_y = 130 + 3 * (hour - 6) * (hour - 7)
+  moon_y = 310 + 2 * (hour - 6) * (hour - 7)
 
   <div class="desert" class.dawn={is_dawn} aria-hidden="true">
     <svg viewBox="0 0 1600 1000" preserveAspectRatio="xMidYMax slice">

@@ -10,3 +10,4 @@ h2 { outline: none; }
 h3 { margin: 10px 0 6px; color: var(--gold); font: 700 1.1rem var(--font-heading); }
 ul { margin: 0; padding-inline-start: 18px; }
 section p { margin: 0 0 10px; }
+h2 + p { color: inherit; }

@@ -10,6 +10,7 @@
   place-content: center;
   gap: 4px;
   height: 96px;
+  padding-inline: 4px;
   border: 0;
   background: #c9a56d;
   box-shadow: inset 0 2px 0 #fff4, inset 0 -3px 0 #0003;

@@ -5,12 +5,12 @@
   display: grid;
   grid-template: auto 1fr / minmax(0, 1fr);
   gap: 0;
-  padding: 0.4em 0.45em 0.5em;
+  padding: 0.5em 0.55em 0.4em;
   border-radius: 5px;
   background: var(--face) radial-gradient(at 25% 15%, #ffffff1c, #0000 60%, #00000014);
   box-shadow: var(--bevel);
   color: var(--ink);
-  font: 400 clamp(11px, var(--tile-width) * 0.112, 22px) / 1.15 var(--font-heading);
+  font: 400 clamp(11px, min(var(--tile-width) * 0.115, var(--tile-height) * 0.17), 22px) / 1.15 var(--font-heading);
   text-align: center;
   white-space: normal;
   cursor: pointer;
@@ -92,6 +92,8 @@
 }
 
 @media (max-width: 560px) {
-  .stone { padding-inline: 3px; }
+  .stone { padding-inline: 4px; }
+  .heading { padding-inline: 2px; }
   .verdict { display: none; }
+  .chalk-number { inset: 0 0 auto auto; z-index: 1; }
 }

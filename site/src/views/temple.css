@@ -2,9 +2,9 @@
 .temple {
   --edge: 26px;
   --joint: 6px;
-  --tile-height: clamp(88px, (100dvh - 280px) / var(--rows) - var(--joint), 190px);
+  --tile-height: clamp(78px, (100dvh - 262px) / var(--rows) - var(--joint), 190px);
   --tile-width: min(
-    var(--tile-height) * 1.3,
+    max(var(--tile-height) * 1.3, 140px),
     (100cqw - 2 * var(--edge) - 28px) / var(--columns) - var(--joint)
   );
   position: relative;
@@ -94,10 +94,13 @@ h2 {
   .temple {
     --edge: 17px;
     --joint: 4px;
-    --tile-width: min(160px, (100cqw - var(--edge) - 6px) / var(--columns) - var(--joint));
+    --tile-height: min(var(--tile-width), 100px);
+    --tile-width: min(180px, (100cqw - var(--edge) - 6px) / var(--columns) - var(--joint));
   }
   .cornice { height: 46px; border-block-width: 4px; clip-path: none; }
   .cornice, .plinth { margin-inline: 0; }
   .masonry { padding: 0 6px 8px 0; }
+  .plinth { height: 52px; font-size: 0.75rem; }
+  .plinth b { font-size: 0.95rem; }
   h2 { font-size: 0.8rem; }
 }

@@ -4,7 +4,9 @@ button:not(.primary) { border: 1px solid #ffffff30; background: #1c1945; }
 button:not(.primary):enabled:hover { background: #2e2968; }
 button.icon { flex: 0 0 44px; }
 
-/* On a narrow screen the tools stay next to the wall, where the bubble can't push them about. */
+/* On a narrow screen the tools stay next to the wall, where the bubble can't push them about.
+   They make way for a hint, which has to be read beside the wall. */
 @media (max-width: 860px) {
   .tools { order: -1; }
+  .tools.behind-hint { display: none; }
 }

@@ -4,7 +4,7 @@ import ../game
 import ../lesson
 
 pub view Tools() {
-  <div class="tools" role="group" aria-label="Tools">
+  <div class="tools" class.behind-hint={lesson.advice is not none} role="group" aria-label="Tools">
     <button
       class="primary"
       disabled={not lesson.can_help or lesson.advice is not none}

@@ -1,6 +1,6 @@
 svg {
   position: absolute;
-  inset: -26px 0 auto;
+  inset: -16px 0 auto;
   z-index: 3;
   width: min(100%, 500px);
   margin-inline: auto;
