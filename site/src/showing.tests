@@ -1,0 +1,76 @@
+// Whole games, in which what the page shows is judged from its words alone.
+import test_tabs { BrowserTab, css, open_tab }
+import ./player { is_won, shown_marks }
+import ./rules/reader { Viewpoint, reads_true, tiles_named }
+
+with test_tabs
+
+// The tenth hour's wall is five tiles wide and four high.
+fn seen_from(tile: Int) -> Viewpoint { Viewpoint { wall: (5, 4), me: (tile % 5, tile / 5) } }
+
+fn solve_by_hints(tab: BrowserTab) {
+  while tab.count(css(".gilded")) == 0 { tab.press("h") }
+}
+
+test "each tile lights up just the tiles that its words name" {
+  tab = open_tab("/?wall=hour-10")
+  labels = tab.texts(css(".stone .label"))
+  expect labels.size == 20
+  for tile, sentence in tab.texts(css(".sentence")) {
+    tab.hover(css("#tile-{tile}"))
+    named = tiles_named(sentence, seen_from(tile))
+    expect tab.texts(css(".named .label")) == named.map(other => labels[other])
+    expect tab.count(css("#tile-{tile} .filled")) == named.size
+    for other in named {
+      expect tab.count(css("#tile-{tile} .filled[x='{other % 5 * 10}'][y='{other / 5 * 10}']")) == 1
+    }
+  }
+}
+
+test "on a solved wall, a tile is shaded exactly when its words are false" {
+  set_time_limit(120s)
+  tab = open_tab("/?wall=hour-10")
+  solve_by_hints(tab)
+  shaded = shown_marks(tab).bytes.map(letter => letter == 'L')
+  for tile, sentence in tab.texts(css(".sentence")) {
+    expect shaded[tile] == not reads_true(sentence, seen_from(tile), shaded)
+  }
+
+  expect tab.is_visible(
+    "You unmasked its {shaded.count(it => it)} lies. That leaves 11 walls before dawn."
+  )
+}
+
+test "a longer hint chalks each consequence, numbered as the sphinx tells it" {
+  tab = open_tab("/?wall=hour-2")
+  tab.right_click(css("#tile-4"))
+  for button in ["Hint", "And then?", "And then?"] { tab.click(button) }
+  expect tab.texts(css(".beats li")) == [
+    "Suppose that A2 lies.",
+    "Then C2 is honest.",
+    "C2 is honest, so “The corners are all honest” must be true. But C2 is honest while A2 lies, which makes it false.",
+  ]
+  expect shown_marks(tab) == "...LLH" and tab.texts(css(".chalk-number")) == ["1", "2"]
+  expect tab.texts(css(".cracked .label")) == ["C2"]
+}
+
+test "dawn comes only when all twelve hours are solved, skipped ones too" {
+  set_time_limit(120s)
+  tab = open_tab("/?wall=hour-2")
+  for _ in 0..11 {
+    solve_by_hints(tab)
+    expect tab.attribute(css(".desert"), "class") == "desert"
+    tab.click(css(".speech .primary"))
+  }
+
+  expect tab.is_visible("The First Hour")
+  solve_by_hints(tab)
+  expect is_won(tab) and tab.count(css("nav .solved")) == 12
+  expect tab.attribute(css(".desert"), "class") == "desert dawn"
+}
+
+test "random play never breaks the page" {
+  set_time_limit(120s)
+  tab = open_tab("/")
+  tab.run_random_steps(60)
+}
