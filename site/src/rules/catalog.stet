@@ -17,7 +17,7 @@ pub table Hour | ordinal: Str | seed: Int | recipe: Recipe {
   fourth       | "Fourth"     | 4         | recipe(3, 3, :counting, steps: 1, effort: 2)
   fifth        | "Fifth"      | 15        | recipe(3, 3, :counting, steps: 2, effort: 4)
   sixth        | "Sixth"      | 6         | recipe(4, 3, :counting, steps: 2, effort: 4)
-  seventh      | "Seventh"    | 7         | recipe(4, 3, :riddling, steps: 2, effort: 6)
+  seventh      | "Seventh"    | 8         | recipe(4, 3, :riddling, steps: 2, effort: 6)
   eighth       | "Eighth"     | 8         | recipe(4, 4, :riddling, steps: 2, effort: 7)
   ninth        | "Ninth"      | 9         | recipe(4, 4, :riddling, steps: 3, effort: 9)
   tenth        | "Tenth"      | 10        | recipe(5, 4, :riddling, steps: 3, effort: 10)

@@ -26,7 +26,7 @@ fn fingerprint(code: Str) -> Int {
 // Saved marks and shared links have only a wall's code, so a change to the mason would spoil them.
 test "a code goes on meaning the same wall" {
   expect ["hour-7", "hour-12", "day-2027-01-08", "tablet-1", "temple-1"].map(fingerprint)
-    == [77_310, 845_345, 797_273, 120_754, 831_149]
+    == [934_958, 845_345, 797_273, 120_754, 831_149]
 }
 
 test "a code reads back as its choice" (choice: Choice) {
@@ -38,5 +38,22 @@ test "a code that names no wall is refused" {
     "", "hour", "hour-0", "hour-13", "day-2027-02-30", "temple--1", "temple-4294967296", "tomb-1",
   ] {
     expect Choice.from_code(code) is none
+  }
+}
+
+test "the mason finishes a fresh wall of every scale" {
+  set_time_limit(120s)
+  scale = Scale.all[each(0..3)]
+  for seed in 0..30 {
+    wall = Choice.fresh(scale, u32(seed)).wall()
+    expect wall.carving.grid == scale.recipe.grid and words_agree_with(wall.carving, wall.solution)
+  }
+}
+
+test "the hours have the words that the sphinx introduces there" {
+  for (code, word) in [
+    ("hour-2", "My row"), ("hour-3", "neighbors"), ("hour-7", "odd"), ("hour-7", "even"),
+  ] {
+    expect sentences(wall_called(code)).any(sentence => sentence.contains(word))
   }
 }
