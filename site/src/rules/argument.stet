@@ -52,6 +52,7 @@ pub fn Argument.is_valid(self, carving: Carving, marks: [Verdict?]) -> Bool {
   supposed[@tile] = @supposed
   spec start = supposed
   for speaker in @steps {
+    // A reading that fit the supposition would fit every step, and so the contradiction too.
     invariant loses_no_reading(carving, start, supposed)
 
     follow(carving, edit supposed, speaker)

@@ -2,7 +2,7 @@
 import ./argument { Argument }
 import ./grid { Tile }
 import ./search { shortest_argument }
-import ./verdict { Verdict, completes }
+import ./verdict { Verdict }
 import ./wall { Wall, longest_argument }
 
 // An argument from wrong marks could prove anything, so those are pointed out first.
@@ -33,6 +33,5 @@ pub fn hint_for(wall: Wall, marks: [Verdict?]) -> Hint? {
   }
 
   if not mistakes.is_empty() { return :mistakes(mistakes) }
-  prove completes(wall.solution, marks)
   :argument(try shortest_argument(wall.carving, marks, longest_argument))
 }

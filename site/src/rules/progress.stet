@@ -35,7 +35,6 @@ pub fn cracked_tiles(wall: Wall, marks: [Verdict?]) -> List<Tile> {
 
   var cracked = List<Tile>()
   for tile in 0..marks.size {
-    invariant if completes(wall.solution, marks) { cracked.is_empty() }
     invariant every reading: List<Verdict> {
       if spells_out(marks, reading) and cracked.is_empty() {
         every done in 0..tile { wall.carving.is_shaded_rightly(done, reading) }
@@ -54,28 +53,5 @@ fn is_cracked(carving: Carving, marks: [Verdict?], tile: Tile) -> Bool {
     if spells_out(marks, reading) { result == not carving.is_shaded_rightly(tile, reading) }
   }
 
-  spec named = carving.inscriptions[tile].named
-  prove every reading: List<Verdict> {
-    if spells_out(marks, reading) {
-      named.count(other => marks[other] is none) == 0
-        and named.count(other => marks[other] == :lie)
-          == named.count(other => reading[other] == :lie)
-    }
-  }
-
-  finding = consult(carving, marks, tile)
-  spec lies = named.count(other => marks[other] == :lie)
-  spec is_true = carving.inscriptions[tile].statement.amount.holds(lies, named.size)
-  prove every reading: List<Verdict> {
-    if spells_out(marks, reading) { carving.inscriptions[tile].is_true(reading) == is_true }
-  }
-
-  prove every reading: List<Verdict> {
-    if spells_out(marks, reading) {
-      marks[tile] == reading[tile]
-        and (finding == :contradiction) == (is_true == (reading[tile] == :lie))
-    }
-  }
-
-  finding == :contradiction
+  consult(carving, marks, tile) == :contradiction
 }

@@ -38,6 +38,7 @@ pub fn reason_out(carving: Carving, max_steps: StepLimit) -> Reasoning {
 
   var marks = carving.no_marks(), arguments = List<Argument>()
   while shortest_argument(carving, marks, max_steps) is some(argument) {
+    // Each mark is one that every consistent reading shares, which is why there can't be two.
     invariant every reading: List<Verdict> {
       if carving.agrees_with(reading) { completes(reading, marks) }
     }
