@@ -27,3 +27,9 @@ test "the help lists the keys, which do nothing while it's open" {
   tab.click("Back to the wall")
   expect shown_marks(tab) == "...."
 }
+
+test "the arrows find their way on a wall that isn't square, and a key redoes a move" {
+  tab = open_tab("/?wall=hour-2")
+  for key in ["down", "down", "right", "t", "up", "f", "ctrl+z", "ctrl+shift+z"] { tab.press(key) }
+  expect shown_marks(tab) == ".L..H."
+}

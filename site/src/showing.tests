@@ -16,6 +16,7 @@ test "each tile lights up just the tiles that its words name" {
   tab = open_tab("/?wall=hour-10")
   labels = tab.texts(css(".stone .label"))
   expect labels.size == 20
+  expect tab.texts(css(".line-name")).join("") == "ABCDE1234"
   for tile, sentence in tab.texts(css(".sentence")) {
     tab.hover(css("#tile-{tile}"))
     named = tiles_named(sentence, seen_from(tile))
@@ -52,6 +53,8 @@ test "a longer hint chalks each consequence, numbered as the sphinx tells it" {
   ]
   expect shown_marks(tab) == "...LLH" and tab.texts(css(".chalk-number")) == ["1", "2"]
   expect tab.texts(css(".cracked .label")) == ["C2"]
+  expect tab.texts(css(".plinth > *"))
+    == ["C2 speaks of A1, C1, A2 and itself.", "1 lie, 1 honest, 2 open"]
 }
 
 test "dawn comes only when all twelve hours are solved, skipped ones too" {

@@ -58,3 +58,13 @@ test "an address that names no wall says so, and shows the player's own hour" {
   expect tab.is_visible("The First Hour")
     and tab.is_visible("That link names no wall, so here is another.")
 }
+
+test "each fresh wall is the size that its button says" {
+  tab = open_tab("/")
+  for (button, side) in [("A new tablet", 3), ("A new shrine", 4), ("A new temple", 5)] {
+    tab.click("More walls")
+    expect tab.has_text(css("[aria-label='{button}']"), "{side} × {side}")
+    tab.click(button)
+    expect tab.count(css(".stone")) == side * side
+  }
+}
