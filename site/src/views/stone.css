@@ -92,7 +92,8 @@
 }
 
 @media (max-width: 560px) {
-  .stone { padding-inline: 4px; }
+  .stone { padding-inline: calc(var(--tile-width) * 0.065); }
+  .chalked :global(.plan) { visibility: hidden; }
   .heading { padding-inline: 2px; }
   .verdict { display: none; }
   .chalk-number { inset: 0 0 auto auto; z-index: 1; }

@@ -1,8 +1,8 @@
 .tools { display: flex; gap: 6px; }
-button { flex: 1; min-height: 44px; }
+button { flex: 1; min-height: 44px; padding-inline: 6px; }
 button:not(.primary) { border: 1px solid #ffffff30; background: #1c1945; }
 button:not(.primary):enabled:hover { background: #2e2968; }
-button.icon { flex: 0 0 44px; }
+button.icon { flex: 0 1 44px; }
 
 /* On a narrow screen the tools stay next to the wall, where the bubble can't push them about.
    They make way for a hint, which has to be read beside the wall. */
