@@ -1,3 +1,4 @@
+import ./pins { fingerprint, pinned_walls }
 import ./samples { all_readings, reading_of, words_agree_with }
 
 fn wall_called(code: Str) -> Wall { (Choice.from_code(code) else panic("no such wall")).wall() }
@@ -17,16 +18,20 @@ test "every hour's solution agrees with its words, and the smaller walls have no
   if wall.solution.size <= 12 { expect all_readings(wall.carving) == [wall.solution] }
 }
 
-fn fingerprint(code: Str) -> Int {
-  var sum = 0
-  for byte in sentences(wall_called(code)).join(" ").bytes { sum = (sum * 31 + byte) % 1_000_003 }
-  sum
+test "a code goes on meaning the same wall, and that wall is still saved under it" {
+  for (code, pinned) in pinned_walls {
+    expect (code, fingerprint(sentences(wall_called(code)))) == (code, pinned)
+    expect Choice.from_code(code)?.code() == code
+  }
 }
 
-// Saved marks and shared links have only a wall's code, so a change to the mason would spoil them.
-test "a code goes on meaning the same wall" {
-  expect ["hour-7", "hour-12", "day-2027-01-08", "tablet-1", "temple-1"].map(fingerprint)
-    == [934_958, 845_345, 797_273, 120_754, 831_149]
+test "every hour is pinned, and keeps its shape" {
+  for hour in Hour.all {
+    expect pinned_walls.any(((code, _)) => code == Choice.hour(hour).code())
+  }
+
+  expect Hour.all.map(hour => "{hour.recipe.grid.columns}x{hour.recipe.grid.rows}").join(" ")
+    == "2x2 3x2 3x3 3x3 3x3 4x3 4x3 4x4 4x4 5x4 5x5 5x5"
 }
 
 test "a code reads back as its choice" (choice: Choice) {
@@ -41,13 +46,18 @@ test "a code that names no wall is refused" {
   }
 }
 
-test "the mason finishes a fresh wall of every scale" {
+// So many walls also pin the mason's rarer paths, which one wall of each scale could miss.
+test "the mason finishes a fresh wall of every scale, and always the same one" {
   set_time_limit(120s)
-  scale = Scale.all[each(0..3)]
+  (scale, pinned) = each((Scale.tablet, 905_200), (Scale.shrine, 913_744), (Scale.temple, 911_153))
+  var carved = List<Text>()
   for seed in 0..30 {
     wall = Choice.fresh(scale, u32(seed)).wall()
     expect wall.carving.grid == scale.recipe.grid and words_agree_with(wall.carving, wall.solution)
+    carved += sentences(wall)
   }
+
+  expect fingerprint(carved) == pinned
 }
 
 test "the hours have the words that the sphinx introduces there" {

@@ -1,6 +1,7 @@
 import test_tabs { css, open_blank_tab, open_tab }
 import time
 import ../player { enter_marks, shown_marks }
+import ../rules/pins { fingerprint, pinned_walls }
 
 with test_tabs
 
@@ -66,5 +67,15 @@ test "each fresh wall is the size that its button says" {
     expect tab.has_text(css("[aria-label='{button}']"), "{side} × {side}")
     tab.click(button)
     expect tab.count(css(".stone")) == side * side
+  }
+}
+
+// The rules' tests run as native code, and this one runs the JavaScript that players get.
+test "a link opens the wall that it always has" {
+  set_time_limit(120s)
+  tab = open_blank_tab()
+  for (code, pinned) in pinned_walls {
+    tab.visit("/?wall={code}")
+    expect (code, fingerprint(tab.texts(css(".stone .sentence")))) == (code, pinned)
   }
 }
