@@ -12,26 +12,61 @@ pub type Board {
 }
   claim every tile in @chalked { tile < @marks.size }
   claim @is_supposing or @chalked.is_empty()
+  // While the player is supposing, no method loses a firm mark, even one that's added later.
+  claim every method {
+    if (old self).is_supposing { loses_no_firm_mark(old self, self) }
+  }
 
 pub Board is Json
 
-pub fn Board.new(size: Size) -> Board { Board { marks: List.filled(size, none) } }
+pub fn Board.new(size: Size) -> Board {
+  claim result.marks.size == size and not result.is_supposing
+  claim every mark in result.marks { mark is none }
+
+  Board { marks: List.filled(size, none) }
+}
 
 // A tile's mark, unless that's only chalk.
 fn Board.firm_mark(self, tile: Tile) -> Verdict? {
   if @chalked.has(tile) { none } else { @marks[tile] }
 }
 
+// The claims have their own definition, so that a slip in `firm_mark` can't change what they say.
+spec fn firm(board: Board, tile: Tile) -> Verdict? {
+  require tile < board.marks.size
+
+  if board.chalked.has(tile) { none } else { board.marks[tile] }
+}
+
+spec fn loses_no_firm_mark(before: Board, after: Board) -> Bool {
+  after.marks.size == before.marks.size and every tile in 0..after.marks.size {
+    firm(before, tile) is none or firm(after, tile) == firm(before, tile)
+  }
+}
+
+spec fn has_same_firm_marks(before: Board, after: Board) -> Bool {
+  after.marks.size == before.marks.size
+    and every tile in 0..after.marks.size { firm(after, tile) == firm(before, tile) }
+}
+
 pub fn Board.is_locked(self, tile: Tile) -> Bool { @is_supposing and @firm_mark(tile) is not none }
 
 pub fn Board.mark(edit self, tile: Tile, mark: Verdict?) {
+  require tile < @marks.size
   claim @marks.size == old @marks.size and @is_supposing == old @is_supposing
-  claim (old self).is_locked(tile) or @marks[tile] == mark
+
+  // The tile takes the mark, unless that would put chalk over a firm one.
+  claim (@is_supposing and firm(old self, tile) is not none) or @marks[tile] == mark
+
+  // Every other tile keeps its mark, and stays as firm or as chalk as it was.
+  claim every other in 0..@marks.size {
+    if other != tile {
+      @marks[other] == (old @marks)[other] and @chalked.has(other) == (old @chalked).has(other)
+    }
+  }
 
   // Nothing that's done in chalk disturbs the player's firm marks.
-  claim if @is_supposing {
-    every other in 0..@marks.size { @firm_mark(other) == (old self).firm_mark(other) }
-  }
+  claim if @is_supposing { has_same_firm_marks(old self, self) }
 
   if @is_locked(tile) { return }
   @marks[tile] = mark
@@ -42,13 +77,22 @@ pub fn Board.mark(edit self, tile: Tile, mark: Verdict?) {
   }
 }
 
-pub fn Board.suppose(edit self) { @is_supposing = true }
+pub fn Board.suppose(edit self) {
+  claim @is_supposing and @marks == old @marks and has_same_firm_marks(old self, self)
 
-pub fn Board.keep_chalk(edit self) { self = Board { marks: @marks } }
+  @is_supposing = true
+}
+
+pub fn Board.keep_chalk(edit self) {
+  claim not @is_supposing and @marks == old @marks
+  claim every tile in 0..@marks.size { firm(self, tile) == (old @marks)[tile] }
+
+  self = Board { marks: @marks }
+}
 
 pub fn Board.rub_out(edit self) {
-  claim @marks.size == old @marks.size
-  claim every tile in 0..@marks.size { @marks[tile] == (old self).firm_mark(tile) }
+  claim not @is_supposing and has_same_firm_marks(old self, self)
+  claim every tile in 0..@marks.size { @marks[tile] == firm(old self, tile) }
 
   self = Board { marks: List.filled_by(@marks.size, tile => @firm_mark(tile)) }
 }
