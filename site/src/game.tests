@@ -64,3 +64,24 @@ test "a solved wall can be played again, and its hour stays lit" {
   expect shown_marks(tab) == "...." and not is_won(tab)
   expect tab.texts(css("nav .solved")) == ["1"]
 }
+
+// This is written out, so that the test also notices if players' old saves stop being read.
+const earlier_visit = `{"boards":{"hour-2":{"marks":["lie",null,null,null,null,"honest"],`
+  + `"is_supposing":true,"chalked":[5]}},"solved":["hour-3"]}`
+
+test "winning a wall and starting it over leave the other walls' saves alone" {
+  tab = open_tab("/?wall=hour-1")
+  tab.store(:local, "journal", earlier_visit)
+  enter_marks(tab, "HLLH")
+  tab.click("Start over")
+  later = open_tab("/?wall=hour-2")
+  expect shown_marks(later) == "L....H" and later.texts(css(".chalked .label")) == ["C2"]
+  expect later.texts(css("nav .solved")) == ["1", "3"]
+}
+
+test "three tabs that take turns on different walls lose none of each other's marks" {
+  tabs = ["hour-3", "hour-4", "tablet-3"].map(code => open_tab("/?wall={code}"))
+  for turn in 0..6 { tabs[turn % 3].right_click(css("#tile-{turn}")) }
+  for tab in tabs { tab.reload() }
+  expect tabs.map(tab => shown_marks(tab)) == ["L..L.....", ".L..L....", "..L..L..."]
+}

@@ -68,3 +68,14 @@ pub fn Choice.from_code(code: Str) -> Choice? {
     else => :fresh(try Scale.from_name(kind), try u32.of(try rest.to_int()))
   }
 }
+
+// A wall's link leads back to that wall.
+pub proof fn code_reads_back(choice: Choice) { claim Choice.from_code(choice.code()) == choice }
+
+// No two walls are saved under one code.
+pub proof fn codes_differ(one: Choice, other: Choice) {
+  claim if one != other { one.code() != other.code() }
+
+  code_reads_back(one)
+  code_reads_back(other)
+}

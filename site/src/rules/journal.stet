@@ -1,7 +1,7 @@
 // Everything that's saved between visits.
 import json { Json }
 import ./board { Board }
-import ./catalog { Choice, Hour }
+import ./catalog { Choice, Hour, codes_differ }
 
 // Both fields go by a wall's code. A wall stays in `solved` even if it's started over.
 pub data Journal { boards: Map<Text, Board> = Map(), solved: List<Text> = [] }
@@ -10,12 +10,37 @@ Journal is Json
 // A saved board of the wrong size was edited by hand or by another version, so it's ignored.
 pub fn Journal.board_for(self, choice: Choice, size: Size) -> Board {
   claim result.marks.size == size
+  claim if @boards.get(choice.code()) is some(board) and board.marks.size == size {
+    result == board
+  } else {
+    not result.is_supposing and every mark in result.marks { mark is none }
+  }
 
   if @boards.get(choice.code()) is some(board) and board.marks.size == size { return board }
   Board(size)
 }
 
+spec fn is_same_under(code: Str, before: Journal, after: Journal) -> Bool {
+  after.boards.get(code) == before.boards.get(code)
+    and after.solved.has(code) == before.solved.has(code)
+}
+
 pub fn Journal.record(edit self, choice: Choice, board: Board, is_solved: Bool) {
+  claim @boards.get(choice.code()) == board
+  claim @solved.has(choice.code()) == (is_solved or (old @solved).has(choice.code()))
+
+  // Nothing changes under any other code, even one that this version doesn't know.
+  claim every code: Text {
+    if code != choice.code() { is_same_under(code, old self, self) }
+  }
+
+  // So saving one wall never touches another's marks, or whether it's solved.
+  claim every other: Choice {
+    if other != choice { is_same_under(other.code(), old self, self) }
+  } by {
+    codes_differ(other, choice)
+  }
+
   @boards[choice.code()] = board
   if is_solved and not @has_solved(choice) { @solved.push(choice.code()) }
 }
