@@ -30,11 +30,27 @@ spec fn is_borne_out(
   }
 }
 
+// The speaker is marked, and that mark breaks the rule of the game however the open tiles turn out.
+pub spec fn is_contradicted(carving: Carving, marks: [Verdict?], speaker: Tile) -> Bool {
+  speaker < marks.size
+    and marks.size == carving.size()
+    and marks[speaker] is not none
+    and every reading: List<Verdict> {
+      if completes(reading, marks) { not carving.is_shaded_rightly(speaker, reading) }
+    }
+}
+
 pub fn consult(carving: Carving, marks: [Verdict?], speaker: Tile) -> Finding {
   claim every reading: List<Verdict> {
     if carving.agrees_with(reading) and completes(reading, marks) {
       is_borne_out(result, speaker, carving.inscriptions[speaker].named, marks, reading)
     }
+  }
+
+  claim if marks.size == carving.size() {
+    (result == :contradiction) == is_contradicted(carving, marks, speaker)
+  } by {
+    counting_finds_contradictions(carving, marks, speaker)
   }
 
   // Once all the tiles that it names are marked, a speaker is contradicted just if it's mismarked.
@@ -113,4 +129,61 @@ proof fn tally_bounds_the_lies(
     open = if marks[last] is none { 1 } else { 0 }
     tally_bounds_the_lies(tiles[..tiles.size - 1], marks, reading, fewest - lie, most - lie - open)
   }
+}
+
+spec fn fewest_lies(tiles: [Tile], marks: [Verdict?]) -> Int {
+  require every tile in tiles { tile < marks.size }
+
+  tiles.count(tile => marks[tile] == :lie)
+}
+
+spec fn most_lies(tiles: [Tile], marks: [Verdict?]) -> Int {
+  require every tile in tiles { tile < marks.size }
+
+  fewest_lies(tiles, marks) + tiles.count(tile => marks[tile] is none)
+}
+
+// Trying each number of lies is as good as trying each reading.
+proof fn counting_finds_contradictions(carving: Carving, marks: [Verdict?], speaker: Tile) {
+  require speaker < marks.size and marks.size == carving.size()
+
+  spec said = carving.inscriptions[speaker]
+  spec fewest = fewest_lies(said.named, marks)
+  spec most = most_lies(said.named, marks)
+  claim if marks[speaker] is some(mark) {
+    is_contradicted(carving, marks, speaker) == not can_be(said, mark, fewest, most)
+  }
+
+  mark = marks[speaker] else return
+  prove every reading: List<Verdict> {
+    if completes(reading, marks) and carving.is_shaded_rightly(speaker, reading) {
+      can_be(said, mark, fewest, most)
+    }
+  } by {
+    tally_bounds_the_lies(said.named, marks, reading, fewest, most)
+  }
+
+  prove every lies in fewest..=most {
+    if said.statement.amount.holds(lies, said.named.size) == (mark == :honest) {
+      not is_contradicted(carving, marks, speaker)
+    }
+  } by {
+    prove carving.is_shaded_rightly(speaker, reading_with(lies, said.named, marks))
+  }
+}
+
+// A way to finish the marks that puts just this many lies among the tiles.
+spec fn reading_with(lies: Int, tiles: [Tile], marks: [Verdict?]) -> [Verdict] {
+  require marks.size <= Size.max_items() and every tile in tiles { tile < marks.size }
+  require every i in 1..tiles.size { tiles[i - 1] < tiles[i] }
+  require fewest_lies(tiles, marks) <= lies <= most_lies(tiles, marks)
+  claim result.size == marks.size and completes(result, marks)
+  claim tiles.count(tile => result[tile] == :lie) == lies
+
+  last = tiles.last() else return marks.map(mark => mark else Verdict.honest)
+  rest = tiles[..tiles.size - 1]
+  verdict = marks[last]
+    else if lies > fewest_lies(tiles, marks) { Verdict.lie } else { Verdict.honest }
+  reading_with(if verdict == :lie { lies - 1 } else { lies }, rest, marks)
+    .with_item_at(last, verdict)
 }

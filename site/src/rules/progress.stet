@@ -1,7 +1,6 @@
 // Judges the player's marks.
-import ./carving { Carving }
 import ./grid { Tile }
-import ./inference { consult }
+import ./inference { consult, is_contradicted }
 import ./verdict { Verdict, completes }
 import ./wall { Wall }
 
@@ -25,6 +24,18 @@ fn spells_out(marks: [Verdict?], reading: [Verdict]) -> Bool {
 pub fn cracked_tiles(wall: Wall, marks: [Verdict?]) -> List<Tile> {
   require marks.size == wall.carving.size()
 
+  // However much of the wall is marked, just the contradicted tiles crack, and each is listed once.
+  claim every tile in result { tile < marks.size }
+  claim every tile in 0..marks.size {
+    result.has(tile) == is_contradicted(wall.carving, marks, tile)
+  }
+
+  claim every i in 1..result.size { result[i - 1] < result[i] }
+
+  // A crack never sends the player to the wrong place: that tile, or one that it names, is
+  // mismarked.
+  claim every tile in result { is_near_a_mistake(wall, marks, tile) }
+
   // A player who has made no mistake never sees a crack.
   claim if completes(wall.solution, marks) { result.is_empty() }
 
@@ -41,17 +52,35 @@ pub fn cracked_tiles(wall: Wall, marks: [Verdict?]) -> List<Tile> {
       }
     }
 
-    if is_cracked(wall.carving, marks, tile) { cracked.push(tile) }
+    if is_cracked(wall, marks, tile) { cracked.push(tile) }
   }
 
   cracked
 }
 
-fn is_cracked(carving: Carving, marks: [Verdict?], tile: Tile) -> Bool {
-  require tile < marks.size and marks.size == carving.size()
+pub spec fn is_mistake(wall: Wall, marks: [Verdict?], tile: Tile) -> Bool {
+  tile < marks.size and marks[tile] is not none and marks[tile] != wall.solution.get(tile)
+}
+
+spec fn is_near_a_mistake(wall: Wall, marks: [Verdict?], tile: Tile) -> Bool {
+  require tile < wall.carving.size()
+
+  is_mistake(wall, marks, tile)
+    or any named in wall.carving.inscriptions[tile].named { is_mistake(wall, marks, named) }
+}
+
+fn is_cracked(wall: Wall, marks: [Verdict?], tile: Tile) -> Bool {
+  require tile < marks.size and marks.size == wall.carving.size()
+  claim result == is_contradicted(wall.carving, marks, tile)
+  claim if result { is_near_a_mistake(wall, marks, tile) }
   claim every reading: List<Verdict> {
-    if spells_out(marks, reading) { result == not carving.is_shaded_rightly(tile, reading) }
+    if spells_out(marks, reading) { result == not wall.carving.is_shaded_rightly(tile, reading) }
   }
 
-  consult(carving, marks, tile) == :contradiction
+  // With no mistake nearby, filling the open tiles from the solution would satisfy this tile.
+  spec filled = range_list(0, marks.size).map(other => marks[other] else wall.solution[other])
+  prove completes(filled, marks)
+  prove is_near_a_mistake(wall, marks, tile) or wall.carving.is_shaded_rightly(tile, filled)
+
+  consult(wall.carving, marks, tile) == :contradiction
 }

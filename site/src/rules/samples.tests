@@ -1,7 +1,7 @@
 // Small carvings that were worked out by hand, and a slow, plain way to solve any carving.
 import ./carving { Carving, carve }
-import ./grid { Grid }
-import ./reader { Viewpoint, reads_true }
+import ./grid { Grid, Tile }
+import ./reader { Viewpoint, reads_true, tiles_named }
 import ./statement { Amount, Statement, Subject }
 import ./verdict { Verdict }
 
@@ -45,16 +45,39 @@ pub fn ambiguous_sample() -> Carving {
   ])
 }
 
+fn seen_from(carving: Carving, tile: Tile) -> Viewpoint {
+  Grid { columns, rows } = carving.grid
+  Viewpoint { wall: (columns, rows), me: (tile % columns, tile / columns) }
+}
+
 // Judges a reading by the tiles' words alone.
 pub fn words_agree_with(carving: Carving, reading: [Verdict]) -> Bool {
-  Grid { columns, rows } = carving.grid
   shaded = reading.map(verdict => verdict == :lie)
   for tile, inscription in carving.inscriptions {
-    from = Viewpoint { wall: (columns, rows), me: (tile % columns, tile / columns) }
+    from = seen_from(carving, tile)
     if reads_true(inscription.sentence.text(), from, shaded) == shaded[tile] { return false }
   }
 
   true
+}
+
+// Whether any way of finishing the marks would agree with this one tile's words.
+pub fn words_allow(carving: Carving, marks: [Verdict?], speaker: Tile) -> Bool {
+  (sentence, from) = (carving.inscriptions[speaker].sentence.text(), seen_from(carving, speaker))
+  open = (tiles_named(sentence, from) + [Int(speaker)]).filter(tile => marks[tile] is none)
+  for bits in 0..(1 << open.size) {
+    var shaded = marks.map(mark => mark == :lie)
+    for bit, tile in open { shaded[tile] = ((bits >> bit) & 1) == 1 }
+    if reads_true(sentence, from, shaded) != shaded[speaker] { return true }
+  }
+
+  false
+}
+
+// Every way to mark this many tiles, or leave some of them open.
+pub fn all_markings(size: Size) -> List<List<Verdict?>> {
+  if size == 0 { return [[]] }
+  all_markings(size - 1).flat_map(marks => marks_of(".HL").map(mark => marks + [mark]))
 }
 
 // Tries every way to shade the tiles.

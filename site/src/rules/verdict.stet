@@ -8,6 +8,8 @@ pub table Verdict | truth: Str | of_one: Str | of_several: Str {
 }
 
 pub fn Verdict.opposite(self) -> Verdict {
+  claim result != self
+
   if self == :honest { :lie } else { :honest }
 }
 
