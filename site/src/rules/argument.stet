@@ -15,9 +15,52 @@ pub spec fn loses_no_reading(carving: Carving, before: [Verdict?], after: [Verdi
   }
 }
 
+// The marks, once all that follows from this speaker's statement has been added to them.
+pub spec fn followed(carving: Carving, marks: [Verdict?], speaker: Tile) -> [Verdict?] {
+  require speaker < marks.size and marks.size == carving.size()
+  claim result.size == marks.size
+
+  named = carving.inscriptions[speaker].named
+  match consult(carving, marks, speaker) {
+    :speaker_is(verdict) => marks.with_item_at(speaker, verdict)
+    :rest_are(verdict) => range_list(0, marks.size)
+      .map(tile => if marks[tile] is none and named.has(tile) {
+        some(verdict)
+      } else {
+        marks[tile]
+      })
+    :nothing | :contradiction => marks
+  }
+}
+
+// Each speaker on the path settles some open tile, until the last of them is contradicted.
+pub spec fn is_dead_end(carving: Carving, marks: [Verdict?], path: [Tile]) -> Bool {
+  require marks.size == carving.size()
+
+  speaker = path.first() else return false
+  if speaker >= marks.size { return false }
+  match consult(carving, marks, speaker) {
+    :nothing => false
+    :contradiction => path.size == 1
+    else => is_dead_end(carving, followed(carving, marks, speaker), path[1..])
+  }
+}
+
+// The argument is about an open tile, and has no idle step on its way to the contradiction.
+pub spec fn holds_up(argument: Argument, carving: Carving, marks: [Verdict?]) -> Bool {
+  Argument { tile, supposed, steps, breaks_at } = argument
+  marks.size == carving.size()
+    and tile < marks.size
+    and marks[tile] is none
+    and is_dead_end(carving, marks.with_item_at(tile, supposed), steps + [breaks_at])
+}
+
 // Adds whatever marks follow from this speaker's statement.
 pub fn follow(carving: Carving, edit marks: List<Verdict?>, speaker: Tile) -> ignorable Finding {
+  require speaker < marks.size and marks.size == carving.size()
   claim loses_no_reading(carving, old marks, marks)
+  claim result == consult(carving, old marks, speaker)
+  claim marks == followed(carving, old marks, speaker)
 
   finding = consult(carving, marks, speaker)
   match finding {

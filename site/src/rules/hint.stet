@@ -1,6 +1,7 @@
 // Decides what help to give.
-import ./argument { Argument }
+import ./argument { Argument, holds_up }
 import ./grid { Tile }
+import ./progress { is_mistake }
 import ./search { shortest_argument }
 import ./verdict { Verdict }
 import ./wall { Wall, longest_argument }
@@ -21,6 +22,22 @@ pub fn hint_for(wall: Wall, marks: [Verdict?]) -> Hint? {
     every tile in tiles {
       tile < marks.size and marks[tile] == wall.solution[tile].opposite()
     }
+  }
+
+  // Wrong marks come first, and every one of them is listed, once.
+  claim every tile in 0..marks.size {
+    if is_mistake(wall, marks, tile) { result is some(:mistakes(tiles)) and tiles.has(tile) }
+  }
+
+  claim if result is some(:mistakes(tiles)) {
+    tiles.size > 0 and every i in 1..tiles.size { tiles[i - 1] < tiles[i] }
+  }
+
+  // An argument settles a tile that's open, in at most four steps.
+  claim if result is some(:argument(argument)) {
+    holds_up(argument, wall.carving, marks)
+      and marks[argument.tile] is none
+      and argument.steps.size <= 4
   }
 
   var mistakes = List<Tile>()

@@ -12,7 +12,7 @@ pub type Finding =
   // The speaker's mark can't stand, however the open tiles turn out.
   | contradiction
 
-// What a finding promises of any reading that agrees with the wall and completes the marks.
+// What a finding promises of any reading that agrees with the speaker and completes the marks.
 spec fn is_borne_out(
   finding: Finding,
   speaker: Tile,
@@ -41,15 +41,17 @@ pub spec fn is_contradicted(carving: Carving, marks: [Verdict?], speaker: Tile) 
 }
 
 pub fn consult(carving: Carving, marks: [Verdict?], speaker: Tile) -> Finding {
+  require speaker < marks.size and marks.size == carving.size()
+  claim never panics
+
+  // A finding follows from this one statement, whatever the other tiles say.
   claim every reading: List<Verdict> {
-    if carving.agrees_with(reading) and completes(reading, marks) {
+    if completes(reading, marks) and carving.is_shaded_rightly(speaker, reading) {
       is_borne_out(result, speaker, carving.inscriptions[speaker].named, marks, reading)
     }
   }
 
-  claim if marks.size == carving.size() {
-    (result == :contradiction) == is_contradicted(carving, marks, speaker)
-  } by {
+  claim (result == :contradiction) == is_contradicted(carving, marks, speaker) by {
     counting_finds_contradictions(carving, marks, speaker)
   }
 
@@ -65,7 +67,7 @@ pub fn consult(carving: Carving, marks: [Verdict?], speaker: Tile) -> Finding {
   counted = tally(inscription.named, marks)
   (fewest, most) = (Int(counted.lies), Int(counted.lies) + counted.open)
   prove every reading: List<Verdict> {
-    if carving.agrees_with(reading) and completes(reading, marks) {
+    if completes(reading, marks) and carving.is_shaded_rightly(speaker, reading) {
       is_within(inscription.named, marks, reading, fewest, most)
         and (reading[speaker] == :honest) == inscription.is_true(reading)
     }

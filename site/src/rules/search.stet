@@ -1,5 +1,5 @@
 // Finds the shortest argument on a wall. The search only proposes, and `is_valid` decides.
-import ./argument { Argument, follow, rules_out }
+import ./argument { Argument, follow, holds_up, is_dead_end, rules_out }
 import ./carving { Carving }
 import ./grid { Tile }
 import ./inference { consult }
@@ -7,7 +7,11 @@ import ./verdict { Verdict }
 
 // Returns none if no open tile can be settled in `max_steps` steps.
 pub fn shortest_argument(carving: Carving, marks: [Verdict?], max_steps: Size) -> Argument? {
+  require marks.size == carving.size()
   claim if result is some(argument) { rules_out(argument, carving, marks) }
+  claim if result is some(argument) {
+    holds_up(argument, carving, marks) and argument.steps.size <= max_steps
+  }
 
   argument = try propose(carving, marks, max_steps)
   if not argument.is_valid(carving, marks) { panic("the search proposed an invalid argument") }
@@ -15,6 +19,11 @@ pub fn shortest_argument(carving: Carving, marks: [Verdict?], max_steps: Size) -
 }
 
 fn propose(carving: Carving, marks: [Verdict?], max_steps: Size) -> Argument? {
+  require marks.size == carving.size()
+  claim if result is some(argument) {
+    holds_up(argument, carving, marks) and argument.steps.size <= max_steps
+  }
+
   for step_count in 0..=max_steps {
     for tile, mark in marks {
       if mark is not none { continue }
@@ -32,7 +41,12 @@ fn propose(carving: Carving, marks: [Verdict?], max_steps: Size) -> Argument? {
 }
 
 // The speakers to follow from these marks, and last of all the one that's contradicted.
-fn path_to_contradiction(carving: Carving, marks: [Verdict?], steps_left: Int) -> List<Tile>? {
+fn path_to_contradiction(carving: Carving, marks: [Verdict?], steps_left: Size) -> List<Tile>? {
+  require marks.size == carving.size()
+  claim if result is some(path) {
+    is_dead_end(carving, marks, path) and path.size <= steps_left + 1
+  }
+
   for speaker in 0..carving.size() {
     finding = consult(carving, marks, speaker)
     if finding == :contradiction { return [speaker] }
