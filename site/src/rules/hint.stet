@@ -1,7 +1,7 @@
 // Decides what help to give.
 import ./argument { Argument, holds_up }
 import ./grid { Tile }
-import ./progress { is_mistake }
+import ./progress { is_mistake, is_solved }
 import ./search { shortest_argument }
 import ./verdict { Verdict }
 import ./wall { Wall, longest_argument }
@@ -9,9 +9,11 @@ import ./wall { Wall, longest_argument }
 // An argument from wrong marks could prove anything, so those are pointed out first.
 pub type Hint = mistakes(List<Tile>) | argument(Argument)
 
-// Returns none for a wall that's solved.
 pub fn hint_for(wall: Wall, marks: [Verdict?]) -> Hint? {
   require marks.size == wall.solution.size
+
+  // There's a hint from every position but the solved one.
+  claim (result is none) == is_solved(wall, marks)
 
   // Whatever the player has marked, a hint never leads to a wrong mark or questions a right one.
   claim if result is some(:argument(argument)) {

@@ -1,7 +1,7 @@
 // One step of reasoning: what follows from a single tile's statement, given the marks so far.
 import ./carving { Carving, Inscription }
 import ./grid { Tile }
-import ./verdict { Verdict, completes, tally }
+import ./verdict { Verdict, completes, extends, tally }
 
 pub type Finding =
   | nothing
@@ -63,6 +63,9 @@ pub fn consult(carving: Carving, marks: [Verdict?], speaker: Tile) -> Finding {
     (result == :contradiction) == (is_true == (marks[speaker] == :lie))
   }
 
+  claim result
+    == weigh(said, marks[speaker], fewest_lies(said.named, marks), most_lies(said.named, marks))
+
   inscription = carving.inscriptions[speaker]
   counted = tally(inscription.named, marks)
   (fewest, most) = (Int(counted.lies), Int(counted.lies) + counted.open)
@@ -75,14 +78,22 @@ pub fn consult(carving: Carving, marks: [Verdict?], speaker: Tile) -> Finding {
     tally_bounds_the_lies(inscription.named, marks, reading, fewest, most)
   }
 
-  mark = marks[speaker] else {
+  weigh(inscription, marks[speaker], fewest, most)
+}
+
+// What follows for a speaker with this mark, if it names from `fewest` to `most` lies.
+fn weigh(inscription: Inscription, own_mark: Verdict?, fewest: Int, most: Int) -> Finding {
+  require 0 <= fewest <= most
+  claim never panics
+
+  mark = own_mark else {
     if not can_be(inscription, :lie, fewest, most) { return :speaker_is(:honest) }
     if not can_be(inscription, :honest, fewest, most) { return :speaker_is(:lie) }
     return :nothing
   }
 
   if not can_be(inscription, mark, fewest, most) { return :contradiction }
-  if counted.open == 0 { return :nothing }
+  if fewest == most { return :nothing }
   if not can_be(inscription, mark, fewest + 1, most) { return :rest_are(:honest) }
   if not can_be(inscription, mark, fewest, most - 1) { return :rest_are(:lie) }
   :nothing
@@ -188,4 +199,83 @@ spec fn reading_with(lies: Int, tiles: [Tile], marks: [Verdict?]) -> [Verdict] {
     else if lies > fewest_lies(tiles, marks) { Verdict.lie } else { Verdict.honest }
   reading_with(if verdict == :lie { lies - 1 } else { lies }, rest, marks)
     .with_item_at(last, verdict)
+}
+
+// With more marks, a finding is made again, or has come true, or has turned into a contradiction.
+pub proof fn findings_last(carving: Carving, fewer: [Verdict?], more: [Verdict?], speaker: Tile) {
+  require speaker < fewer.size and fewer.size == carving.size() and extends(more, fewer)
+
+  spec named = carving.inscriptions[speaker].named
+  spec earlier = consult(carving, fewer, speaker)
+  spec later = consult(carving, more, speaker)
+  claim later == earlier or later == :contradiction or match earlier {
+    :nothing => true
+    :speaker_is(verdict) => more[speaker] == verdict
+    :rest_are(_) => every tile in named { more[tile] is not none }
+    :contradiction => false
+  }
+
+  claim if earlier is :rest_are(verdict) and later != :contradiction {
+    every tile in named {
+      fewer[tile] is not none or more[tile] is none or more[tile] == verdict
+    }
+  }
+
+  more_marks_narrow_the_count(named, fewer, more)
+  findings_survive_narrowing(
+    carving.inscriptions[speaker],
+    fewer[speaker],
+    more[speaker],
+    fewest_lies(named, fewer),
+    fewest_lies(named, more),
+    most_lies(named, more),
+    most_lies(named, fewer),
+  )
+}
+
+// The same in numbers, where `fewest..=most` narrows to `low..=high`.
+proof fn findings_survive_narrowing(
+  said: Inscription,
+  old_mark: Verdict?,
+  new_mark: Verdict?,
+  fewest: Int,
+  low: Int,
+  high: Int,
+  most: Int,
+) {
+  require 0 <= fewest <= low <= high <= most < Int.max_value()
+  require old_mark is none or old_mark == new_mark
+
+  spec earlier = weigh(said, old_mark, fewest, most)
+  spec later = weigh(said, new_mark, low, high)
+  claim later == :contradiction or match earlier {
+    :nothing => true
+    :speaker_is(verdict) => later == earlier or new_mark == verdict
+    :rest_are(:honest) => low == fewest and (later == earlier or low == high)
+    :rest_are(:lie) => high == most and (later == earlier or low == high)
+    :contradiction => false
+  }
+
+  prove can_be(said, :honest, low, low) or can_be(said, :lie, low, low)
+}
+
+proof fn more_marks_narrow_the_count(tiles: [Tile], fewer: [Verdict?], more: [Verdict?]) {
+  require extends(more, fewer) and every tile in tiles { tile < fewer.size }
+  claim fewest_lies(tiles, fewer) <= fewest_lies(tiles, more)
+  claim most_lies(tiles, more) <= most_lies(tiles, fewer)
+  claim every tile in tiles {
+    if fewer[tile] is none and more[tile] == :lie {
+      fewest_lies(tiles, fewer) < fewest_lies(tiles, more)
+    }
+  }
+
+  claim every tile in tiles {
+    if fewer[tile] is none and more[tile] == :honest {
+      most_lies(tiles, more) < most_lies(tiles, fewer)
+    }
+  }
+
+  if tiles.size > 0 {
+    more_marks_narrow_the_count(tiles[..tiles.size - 1], fewer, more)
+  }
 }

@@ -3,6 +3,7 @@ import ./argument { Argument, follow, holds_up, is_dead_end, rules_out }
 import ./carving { Carving }
 import ./grid { Tile }
 import ./inference { consult }
+import ./solvable { can_refute, can_settle, has_argument }
 import ./verdict { Verdict }
 
 // Returns none if no open tile can be settled in `max_steps` steps.
@@ -12,6 +13,8 @@ pub fn shortest_argument(carving: Carving, marks: [Verdict?], max_steps: Size) -
   claim if result is some(argument) {
     holds_up(argument, carving, marks) and argument.steps.size <= max_steps
   }
+
+  claim if result is none { not has_argument(carving, marks, max_steps) }
 
   argument = try propose(carving, marks, max_steps)
   if not argument.is_valid(carving, marks) { panic("the search proposed an invalid argument") }
@@ -24,8 +27,14 @@ fn propose(carving: Carving, marks: [Verdict?], max_steps: Size) -> Argument? {
     holds_up(argument, carving, marks) and argument.steps.size <= max_steps
   }
 
+  claim if result is none { not has_argument(carving, marks, max_steps) }
+
   for step_count in 0..=max_steps {
+    invariant step_count == 0 or not has_argument(carving, marks, step_count - 1)
+
     for tile, mark in marks {
+      invariant every done in 0..tile { not can_settle(carving, marks, done, step_count) }
+
       if mark is not none { continue }
       for supposed in Verdict.all {
         var trial: List<Verdict?> = copy marks
@@ -46,6 +55,8 @@ fn path_to_contradiction(carving: Carving, marks: [Verdict?], steps_left: Size) 
   claim if result is some(path) {
     is_dead_end(carving, marks, path) and path.size <= steps_left + 1
   }
+
+  claim (result is none) == not can_refute(carving, marks, steps_left)
 
   for speaker in 0..carving.size() {
     finding = consult(carving, marks, speaker)

@@ -19,6 +19,12 @@ pub fn completes(reading: [Verdict], marks: [Verdict?]) -> Bool {
     and every tile in 0..marks.size { marks[tile] is none or marks[tile] == reading[tile] }
 }
 
+// Whether every mark in `fewer` is in `more` too.
+pub spec fn extends(more: [Verdict?], fewer: [Verdict?]) -> Bool {
+  more.size == fewer.size
+    and every tile in 0..fewer.size { fewer[tile] is none or fewer[tile] == more[tile] }
+}
+
 // How some tiles are marked so far.
 pub data Tally { lies: Size, open: Size }
 

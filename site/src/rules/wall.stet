@@ -2,7 +2,8 @@
 import ./argument { Argument }
 import ./carving { Carving }
 import ./search { shortest_argument }
-import ./verdict { Verdict, completes }
+import ./solvable { arguments_last, has_argument }
+import ./verdict { Verdict, completes, extends }
 
 // No argument that a player needs takes more steps than this.
 pub const longest_argument = 4
@@ -16,6 +17,12 @@ pub type Wall { pub readonly carving: Carving, pub readonly solution: List<Verdi
   claim every reading: List<Verdict> {
     if @carving.agrees_with(reading) { reading == @solution }
   }
+  // Whichever tiles the player gets right first, a short argument settles another.
+  claim every marks: List<Verdict?> {
+    if completes(@solution, marks) and marks.has(none) {
+      has_argument(@carving, marks, longest_argument)
+    }
+  }
 
 // Returns none for a carving that has a paradox or a second reading, or needs too long an argument.
 pub fn Wall.of(take carving: Carving) -> Wall? {
@@ -28,6 +35,16 @@ pub fn Wall.of(take carving: Carving) -> Wall? {
   Wall { carving, solution }
 }
 
+spec fn reaches_from_anywhere(carving: Carving, goal: [Verdict?], max_steps: Size) -> Bool {
+  goal.size == carving.size() and every reading: List<Verdict> {
+    every marks: List<Verdict?> {
+      if carving.agrees_with(reading) and completes(reading, marks) {
+        extends(marks, goal) or has_argument(carving, marks, max_steps)
+      }
+    }
+  }
+}
+
 pub data Reasoning { marks: List<Verdict?>, arguments: List<Argument> }
 
 // Settles tile after tile, each by the shortest argument that's left, until there are no more.
@@ -36,11 +53,24 @@ pub fn reason_out(carving: Carving, max_steps: StepLimit) -> Reasoning {
     if carving.agrees_with(reading) { completes(reading, result.marks) }
   }
 
+  // Nobody whose marks are right gets stuck before they have all of these.
+  claim reaches_from_anywhere(carving, result.marks, max_steps)
+
   var marks = carving.no_marks(), arguments = List<Argument>()
   while shortest_argument(carving, marks, max_steps) is some(argument) {
     // Each mark is one that every consistent reading shares, which is why there can't be two.
     invariant every reading: List<Verdict> {
       if carving.agrees_with(reading) { completes(reading, marks) }
+    }
+
+    invariant reaches_from_anywhere(carving, marks, max_steps)
+
+    prove every other: List<Verdict?> {
+      if extends(other, marks) and other[argument.tile] is none {
+        has_argument(carving, other, max_steps)
+      }
+    } by {
+      arguments_last(argument, carving, marks, other, max_steps)
     }
 
     marks[argument.tile] = argument.supposed.opposite()
