@@ -90,13 +90,17 @@ fn mark_open(edit marks: List<Verdict?>, tiles: [Tile], verdict: Verdict) {
 
 pub fn Argument.is_valid(self, carving: Carving, marks: [Verdict?]) -> Bool {
   claim if result { rules_out(self, carving, marks) }
+  claim if holds_up(self, carving, marks) { result }
 
   var supposed: List<Verdict?> = copy marks
   supposed[@tile] = @supposed
   spec start = supposed
-  for speaker in @steps {
+  for done, speaker in @steps {
     // A reading that fit the supposition would fit every step, and so the contradiction too.
     invariant loses_no_reading(carving, start, supposed)
+    invariant if holds_up(self, carving, marks) {
+      is_dead_end(carving, supposed, @steps[done..] + [@breaks_at])
+    }
 
     follow(carving, edit supposed, speaker)
   }

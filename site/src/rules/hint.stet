@@ -11,6 +11,8 @@ pub type Hint = mistakes(List<Tile>) | argument(Argument)
 
 pub fn hint_for(wall: Wall, marks: [Verdict?]) -> Hint? {
   require marks.size == wall.solution.size
+  claim terminates
+  claim never panics except ["deep recursion"]
 
   // There's a hint from every position but the solved one.
   claim (result is none) == is_solved(wall, marks)

@@ -1,4 +1,5 @@
-// Finds the shortest argument on a wall. The search only proposes, and `is_valid` decides.
+// Finds the shortest argument on a wall. `is_valid` shows that its conclusion is right, and the
+// search is proved to miss no argument, and never to fail that check.
 import ./argument { Argument, follow, holds_up, is_dead_end, rules_out }
 import ./carving { Carving }
 import ./grid { Tile }
@@ -6,15 +7,25 @@ import ./inference { consult }
 import ./solvable { can_refute, can_settle, has_argument }
 import ./verdict { Verdict }
 
-// Returns none if no open tile can be settled in `max_steps` steps.
+// An argument that holds up and is as short as any, or none if `max_steps` steps settle no tile.
+spec fn is_shortest(
+  found: Argument?,
+  carving: Carving,
+  marks: [Verdict?],
+  max_steps: Size,
+) -> Bool {
+  argument = found else return not has_argument(carving, marks, max_steps)
+  steps = argument.steps.size
+  holds_up(argument, carving, marks)
+    and steps <= max_steps
+    and (steps == 0 or not has_argument(carving, marks, steps - 1))
+}
+
 pub fn shortest_argument(carving: Carving, marks: [Verdict?], max_steps: Size) -> Argument? {
   require marks.size == carving.size()
+  claim never panics except ["deep recursion"]
   claim if result is some(argument) { rules_out(argument, carving, marks) }
-  claim if result is some(argument) {
-    holds_up(argument, carving, marks) and argument.steps.size <= max_steps
-  }
-
-  claim if result is none { not has_argument(carving, marks, max_steps) }
+  claim is_shortest(result, carving, marks, max_steps)
 
   argument = try propose(carving, marks, max_steps)
   if not argument.is_valid(carving, marks) { panic("the search proposed an invalid argument") }
@@ -23,11 +34,7 @@ pub fn shortest_argument(carving: Carving, marks: [Verdict?], max_steps: Size) -
 
 fn propose(carving: Carving, marks: [Verdict?], max_steps: Size) -> Argument? {
   require marks.size == carving.size()
-  claim if result is some(argument) {
-    holds_up(argument, carving, marks) and argument.steps.size <= max_steps
-  }
-
-  claim if result is none { not has_argument(carving, marks, max_steps) }
+  claim is_shortest(result, carving, marks, max_steps)
 
   for step_count in 0..=max_steps {
     invariant step_count == 0 or not has_argument(carving, marks, step_count - 1)
@@ -57,6 +64,9 @@ fn path_to_contradiction(carving: Carving, marks: [Verdict?], steps_left: Size) 
   }
 
   claim (result is none) == not can_refute(carving, marks, steps_left)
+  claim if result is some(path) and 1 <= path.size <= steps_left {
+    can_refute(carving, marks, steps_left - 1)
+  }
 
   for speaker in 0..carving.size() {
     finding = consult(carving, marks, speaker)
