@@ -1,20 +1,16 @@
 // The hint that the sphinx is giving, and how far she has got with it.
 import ./game
-import ./rules/hint { Hint, hint_for }
-import ./rules/walkthrough { Beat, walk_through }
+import ./rules/hint { Hint }
+import ./rules/telling { tell }
+import ./rules/walkthrough { Beat }
 
 // This is zero while no hint is open.
 var beats_told: Size = 0
 
-pub live advice: Hint? = if @beats_told > 0 { hint_for(game.wall, game.board.marks) } else { none }
-
-live beats: List<Beat> = match @advice {
-  some(:argument(argument)) => walk_through(argument, game.wall.carving, game.board.marks)
-  else => []
-}
-
-pub live told: List<Beat> = @beats[..min(@beats_told, @beats.size)]
-pub live is_finished = @beats_told >= @beats.size
+live so_far = tell(game.wall, game.board.marks, @beats_told)
+pub live advice: Hint? = @so_far.advice
+pub live told: List<Beat> = @so_far.told
+pub live is_finished = @so_far.is_finished
 
 // The sphinx won't argue from the player's chalk, which is often wrong on purpose.
 pub live can_help = not game.is_solved and not game.board.is_supposing

@@ -63,6 +63,12 @@ pub fn consult(carving: Carving, marks: [Verdict?], speaker: Tile) -> Finding {
     (result == :contradiction) == (is_true == (marks[speaker] == :lie))
   }
 
+  // A finding always has an open tile to settle.
+  claim if result is :speaker_is(_) { marks[speaker] is none }
+  claim if result is :rest_are(_) {
+    marks[speaker] is not none and any tile in said.named { marks[tile] is none }
+  }
+
   claim result
     == weigh(said, marks[speaker], fewest_lies(said.named, marks), most_lies(said.named, marks))
 

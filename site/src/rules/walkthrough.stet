@@ -1,14 +1,75 @@
 // Tells an argument one beat at a time: the supposition, what follows, and the contradiction.
-import ./argument { Argument, follow }
+import ./argument { Argument, follow, followed, holds_up, is_dead_end }
 import ./carving { Carving }
 import ./grid { Tile }
+import ./inference { consult, is_contradicted }
 import ./narration { labels_of, quoted }
-import ./verdict { Verdict }
+import ./verdict { Verdict, completes }
 
 // `gist` stands in for `text` once the beat has passed. `chalked` has the marks that it supposes.
 pub data Beat { text: Text, gist: Text, speaker: Tile, chalked: List<(Tile, Verdict)> }
 
+// The marks with this chalk drawn over them.
+pub spec fn chalked_over(marks: [Verdict?], chalk: [(Tile, Verdict)]) -> [Verdict?] {
+  claim result.size == marks.size
+  claim every tile in 0..marks.size {
+    if any (other, _) in chalk { other == tile } {
+      any (other, verdict) in chalk { other == tile and result[tile] == verdict }
+    } else {
+      result[tile] == marks[tile]
+    }
+  }
+
+  (tile, verdict) = chalk.last() else return marks
+  earlier = chalked_over(marks, chalk[..chalk.size - 1])
+  if tile < marks.size { earlier.with_item_at(tile, verdict) } else { earlier }
+}
+
+// The marks that the player sees once these beats have been told.
+pub spec fn marks_after(marks: [Verdict?], beats: [Beat]) -> [Verdict?] {
+  claim result.size == marks.size
+
+  beat = beats.last() else return marks
+  chalked_over(marks_after(marks, beats[..beats.size - 1]), beat.chalked)
+}
+
+// The beat chalks some open tiles, and its speaker's statement alone leaves them no other verdict.
+spec fn is_forced(beat: Beat, carving: Carving, seen: [Verdict?]) -> Bool {
+  seen.size == carving.size()
+    and beat.speaker < seen.size
+    and beat.chalked.size > 0
+    and (every (tile, _) in beat.chalked { tile < seen.size and seen[tile] is none })
+    and every reading: List<Verdict> {
+      if completes(reading, seen) and carving.is_shaded_rightly(beat.speaker, reading) {
+        every (tile, verdict) in beat.chalked { reading.get(tile) == verdict }
+      }
+    }
+}
+
+// A player who checks each beat against the wall, as it's chalked by then, finds that it's so.
+pub spec fn is_told_truly(
+  beats: [Beat],
+  argument: Argument,
+  carving: Carving,
+  marks: [Verdict?],
+) -> Bool {
+  last = argument.steps.size + 1
+  beats.size == last + 1
+    and beats[0].chalked == [(argument.tile, argument.supposed)]
+    and beats[0].speaker == beats[1].speaker
+    and (every step in 1..last {
+      is_forced(beats[step], carving, marks_after(marks, beats[..step]))
+    })
+    and beats[last].speaker == argument.breaks_at
+    and beats[last].chalked.is_empty()
+    and is_contradicted(carving, marks_after(marks, beats), argument.breaks_at)
+}
+
 pub fn walk_through(argument: Argument, carving: Carving, marks: [Verdict?]) -> List<Beat> {
+  proved require holds_up(argument, carving, marks)
+  claim never panics
+  claim is_told_truly(result, argument, carving, marks)
+
   Argument { tile, supposed, steps, breaks_at } = argument
   var trial: List<Verdict?> = copy marks
   trial[tile] = supposed
@@ -19,7 +80,18 @@ pub fn walk_through(argument: Argument, carving: Carving, marks: [Verdict?]) -> 
   var beats: List<Beat> = [
     Beat { text: opening, gist: opening, speaker: lead, chalked: [(tile, supposed)] },
   ]
-  for speaker in steps { beats.push(consequence(carving, edit trial, speaker)) }
+  for done, speaker in steps {
+    invariant beats.size == done + 1 and trial == marks_after(marks, beats)
+    invariant is_dead_end(carving, trial, steps[done..] + [breaks_at])
+    invariant beats[0].chalked == [(tile, supposed)] and beats[0].speaker == lead
+    invariant done == 0 or beats[1].speaker == lead
+    invariant every step in 1..beats.size {
+      is_forced(beats[step], carving, marks_after(marks, beats[..step]))
+    }
+
+    beats.push(consequence(carving, edit trial, speaker))
+  }
+
   beats.push(contradiction(carving, trial, breaks_at))
   beats
 }
@@ -29,6 +101,12 @@ pub fn conclusion(argument: Argument, carving: Carving) -> Text {
 }
 
 fn consequence(carving: Carving, edit marks: List<Verdict?>, speaker: Tile) -> Beat {
+  proved require speaker < marks.size and marks.size == carving.size()
+  proved require consult(carving, marks, speaker) is :speaker_is(_) | :rest_are(_)
+  claim result.speaker == speaker and is_forced(result, carving, old marks)
+  claim marks == followed(carving, old marks, speaker)
+  claim marks == chalked_over(old marks, result.chalked)
+
   open = carving.inscriptions[speaker].named.filter(tile => marks[tile] is none)
   known = known_facts(carving, marks, speaker)
   match follow(carving, edit marks, speaker) {

@@ -1,0 +1,34 @@
+// A hint, as far as it has been told. Proofs can't see into the page's live values, so the hint and
+// its beats are put together here.
+import ./hint { Hint, hint_for }
+import ./verdict { Verdict }
+import ./walkthrough { Beat, walk_through }
+import ./wall { Wall }
+
+pub data Telling { advice: Hint?, told: List<Beat> = [], is_finished: Bool = true }
+
+// `beats_told` is zero while no hint is open.
+pub fn tell(wall: Wall, marks: [Verdict?], beats_told: Size) -> Telling {
+  require marks.size == wall.solution.size
+  claim terminates
+  claim never panics except ["deep recursion"]
+  claim result.advice == if beats_told == 0 { none } else { hint_for(wall, marks) }
+
+  // The beats come in order, and the conclusion waits for the last of them.
+  claim if result.advice is some(:argument(argument)) {
+    beats = walk_through(argument, wall.carving, marks)
+    result.told == beats[..min(beats_told, beats.size)]
+      and result.is_finished == (result.told == beats)
+  } else {
+    result.told.is_empty() and result.is_finished
+  }
+
+  advice = if beats_told > 0 { hint_for(wall, marks) } else { none }
+  some(:argument(argument)) = advice else return Telling { advice }
+  beats = walk_through(argument, wall.carving, marks)
+  Telling {
+    advice,
+    told: beats[..min(beats_told, beats.size)],
+    is_finished: beats_told >= beats.size,
+  }
+}
