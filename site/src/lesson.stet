@@ -1,16 +1,16 @@
 // The hint that the sphinx is giving, and how far she has got with it.
 import ./game
 import ./rules/hint { Hint }
-import ./rules/telling { tell }
+import ./rules/scene { scene_of }
 import ./rules/walkthrough { Beat }
 
 // This is zero while no hint is open.
 var beats_told: Size = 0
 
-live so_far = tell(game.wall, game.board.marks, @beats_told)
-pub live advice: Hint? = @so_far.advice
-pub live told: List<Beat> = @so_far.told
-pub live is_finished = @so_far.is_finished
+pub live shown = scene_of(game.wall, game.board, @beats_told)
+pub live advice: Hint? = @shown.telling.advice
+pub live told: List<Beat> = @shown.telling.told
+pub live is_finished = @shown.telling.is_finished
 
 // The sphinx won't argue from the player's chalk, which is often wrong on purpose.
 pub live can_help = not game.is_solved and not game.board.is_supposing

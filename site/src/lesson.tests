@@ -43,6 +43,7 @@ test "a hint names the wrong marks, and clears only those" {
   enter_marks(tab, "LHL.")
   tab.click("Hint")
   expect tab.is_visible("I can’t reason from a wrong mark, and you have misjudged A1 and B1.")
+  expect tab.texts(css(".cracked .label")) == ["A1", "B1"]
   tab.click("Clear 2 marks")
   expect shown_marks(tab) == "..L."
 }

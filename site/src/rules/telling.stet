@@ -2,7 +2,7 @@
 // its beats are put together here.
 import ./hint { Hint, hint_for }
 import ./verdict { Verdict }
-import ./walkthrough { Beat, walk_through }
+import ./walkthrough { Beat, chalks_only_open_tiles, walk_through }
 import ./wall { Wall }
 
 pub data Telling { advice: Hint?, told: List<Beat> = [], is_finished: Bool = true }
@@ -22,6 +22,8 @@ pub fn tell(wall: Wall, marks: [Verdict?], beats_told: Size) -> Telling {
   } else {
     result.told.is_empty() and result.is_finished
   }
+
+  claim chalks_only_open_tiles(result.told, marks)
 
   advice = if beats_told > 0 { hint_for(wall, marks) } else { none }
   some(:argument(argument)) = advice else return Telling { advice }

@@ -4,7 +4,7 @@ import ./carving { Carving }
 import ./grid { Tile }
 import ./inference { consult, is_contradicted }
 import ./narration { labels_of, quoted }
-import ./verdict { Verdict, completes }
+import ./verdict { Verdict, completes, extends }
 
 // `gist` stands in for `text` once the beat has passed. `chalked` has the marks that it supposes.
 pub data Beat { text: Text, gist: Text, speaker: Tile, chalked: List<(Tile, Verdict)> }
@@ -28,9 +28,16 @@ pub spec fn chalked_over(marks: [Verdict?], chalk: [(Tile, Verdict)]) -> [Verdic
 // The marks that the player sees once these beats have been told.
 pub spec fn marks_after(marks: [Verdict?], beats: [Beat]) -> [Verdict?] {
   claim result.size == marks.size
+  claim if chalks_only_open_tiles(beats, marks) { extends(result, marks) }
 
   beat = beats.last() else return marks
   chalked_over(marks_after(marks, beats[..beats.size - 1]), beat.chalked)
+}
+
+pub spec fn chalks_only_open_tiles(beats: [Beat], marks: [Verdict?]) -> Bool {
+  every beat in beats {
+    every (tile, _) in beat.chalked { tile < marks.size and marks[tile] is none }
+  }
 }
 
 // The beat chalks some open tiles, and its speaker's statement alone leaves them no other verdict.
@@ -69,6 +76,7 @@ pub fn walk_through(argument: Argument, carving: Carving, marks: [Verdict?]) -> 
   proved require holds_up(argument, carving, marks)
   claim never panics
   claim is_told_truly(result, argument, carving, marks)
+  claim chalks_only_open_tiles(result, marks)
 
   Argument { tile, supposed, steps, breaks_at } = argument
   var trial: List<Verdict?> = copy marks
@@ -82,6 +90,7 @@ pub fn walk_through(argument: Argument, carving: Carving, marks: [Verdict?]) -> 
   ]
   for done, speaker in steps {
     invariant beats.size == done + 1 and trial == marks_after(marks, beats)
+    invariant extends(trial, marks) and chalks_only_open_tiles(beats, marks)
     invariant is_dead_end(carving, trial, steps[done..] + [breaks_at])
     invariant beats[0].chalked == [(tile, supposed)] and beats[0].speaker == lead
     invariant done == 0 or beats[1].speaker == lead

@@ -3,8 +3,9 @@ import icons { Icon }
 import ../game
 import ../rules/carving { Inscription }
 import ../rules/grid { Tile }
+import ../rules/scene { Face }
 import ../rules/verdict { Verdict }
-import ../showing { Face }
+import ../showing
 import ./plan { Plan }
 
 table state_name(mark: Verdict?) -> Literal {
