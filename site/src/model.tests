@@ -1,0 +1,180 @@
+// Long games on two walls, in which the page has to agree with a plain model after every move. The
+// proofs stop at the rules, and this covers how the page puts them together.
+import random
+import test_tabs { BrowserTab, css, open_tab }
+import ./player { is_won, shown_marks }
+import ./rules/carving { Carving }
+import ./rules/catalog { Choice, Hour }
+import ./rules/samples { marks_of, words_allow }
+
+with test_tabs
+
+type Move =
+  | click(Size)
+  | shade(Size)
+  | suppose
+  | keep
+  | rub_out
+  | undo
+  | redo
+  | start_over
+  | other_wall
+  | reload
+
+// Unlike a Board, this keeps the chalk apart from the firm marks.
+type Slate { firm: List<u8>, chalk: List<(Size, u8)> = [], is_supposing: Bool = false }
+
+fn blank_slate(size: Size) -> Slate { Slate { firm: List.filled(size, '.') } }
+
+fn Slate.letters(self) -> Text {
+  var letters = copy @firm
+  for (tile, letter) in @chalk { letters[tile] = letter }
+  letters.utf8_lossy()
+}
+
+fn Slate.with_mark(take self, tile: Size, letter: u8) -> Slate {
+  if not @is_supposing {
+    @firm[tile] = letter
+  } else if @chalk.find_where(it => it.0 == tile) is some(at) {
+    if letter == '.' { @chalk.remove(at) } else { @chalk[at] = (tile, letter) }
+  } else if @firm[tile] == '.' {
+    @chalk.push((tile, letter))
+  }
+
+  self
+}
+
+const solutions: List<Text> = ["HLLH", "HLLHLL"]
+
+type Model {
+  wall: Size = 0,
+  slates: List<Slate> = [blank_slate(4), blank_slate(6)],
+  is_lit: List<Bool> = [false, false],
+  past: List<Slate> = [],
+  future: List<Slate> = [],
+}
+
+fn Model.is_solved(self) -> Bool { @slates[@wall].letters() == solutions[@wall] }
+
+fn Model.show(edit self, take slate: Slate) -> Slate {
+  if slate.letters() == solutions[@wall] {
+    slate = Slate { firm: slate.letters().into_bytes() }
+    @is_lit[@wall] = true
+  }
+
+  replace(edit @slates[@wall], slate)
+}
+
+fn Model.step_to(edit self, slate: Slate) {
+  if slate == @slates[@wall] { return }
+  earlier = @show(slate)
+  @past.push(earlier)
+  @future.clear()
+}
+
+fn Model.make(edit self, move: Move) {
+  if @is_solved() and move is not :start_over | :other_wall | :reload { return }
+  slate = copy @slates[@wall]
+  letters = slate.letters().into_bytes()
+  match move {
+    :click(tile) => @step_to(slate.with_mark(tile, match letters[tile] {
+      '.' => 'H'
+      'H' => 'L'
+      else => '.'
+    }))
+    :shade(tile) => @step_to(slate.with_mark(tile, if letters[tile] == 'L' { '.' } else { 'L' }))
+    :suppose => @step_to(Slate { ..slate, is_supposing: true })
+    :keep => if slate.chalk.size > 0 { @step_to(Slate { firm: letters }) }
+    :rub_out => @step_to(Slate { firm: slate.firm })
+    :start_over => if letters.any(letter => letter != '.') { @step_to(blank_slate(letters.size)) }
+    :undo => if @past.pop() is some(earlier) {
+      later = @show(earlier)
+      @future.push(later)
+    }
+    :redo => if @future.pop() is some(later) {
+      earlier = @show(later)
+      @past.push(earlier)
+    }
+    :other_wall => self = Model { wall: 1 - @wall, slates: @slates, is_lit: @is_lit }
+    :reload => self = Model { wall: @wall, slates: @slates, is_lit: @is_lit }
+  }
+}
+
+fn press_if_offered(tab: BrowserTab, button: Str) {
+  if tab.is_visible(button) and tab.is_enabled(button) { tab.click(button) }
+}
+
+fn make_on_page(tab: BrowserTab, move: Move, wall: Size) {
+  match move {
+    :click(tile) => tab.click(css("#tile-{tile}"))
+    :shade(tile) => tab.right_click(css("#tile-{tile}"))
+    :suppose => press_if_offered(tab, "Suppose")
+    :keep => press_if_offered(tab, "Keep it")
+    :rub_out => press_if_offered(tab, "Rub it out")
+    :undo => press_if_offered(tab, "Undo")
+    :redo => press_if_offered(tab, "Redo")
+    :start_over => press_if_offered(tab, "Start over")
+    :other_wall => tab.click(css("nav a", text: "{2 - wall}"))
+    :reload => tab.reload()
+  }
+}
+
+fn compare(tab: BrowserTab, model: Model, carving: Carving) {
+  slate = model.slates[model.wall]
+  expect shown_marks(tab) == slate.letters()
+  expect is_won(tab) == model.is_solved()
+  expect tab.is_visible("Rub it out") == slate.is_supposing
+  expect tab.texts(css("nav .solved"))
+    == [0, 1].filter(wall => model.is_lit[wall]).map(wall => "{wall + 1}")
+
+  marks = marks_of(slate.letters())
+  var cracked = List<Text>(), chalked = List<Text>()
+  for tile, mark in marks {
+    label = carving.grid.label(tile)
+    if mark is not none and not words_allow(carving, marks, tile) { cracked.push(label) }
+    if slate.chalk.find_where(it => it.0 == tile) is some(at) { chalked += ["{at + 1}", label] }
+  }
+
+  expect tab.texts(css(".cracked .label")) == cracked and tab.count(css(".crack")) == cracked.size
+  expect tab.texts(css(".chalk-number, .chalked .label")) == chalked
+}
+
+// Most of the marks head for the solution, so that walls get won, and Undo and Redo come in runs.
+fn draw_moves(edit rng: random.Rng, model: Model) -> List<Move> {
+  solution = solutions[model.wall]
+  letters = model.slates[model.wall].letters()
+  tile = rng.below(solution.size)
+  wanted =
+    List.filled_by(solution.size, it => it).first_where(it => letters[it] != solution[it]) else tile
+  if model.is_solved() and rng.below(2) == 0 { return [:start_over] }
+  match rng.below(20) {
+    0..=5 => [if solution[wanted] == 'L' { :shade(wanted) } else { :click(wanted) }]
+    6 | 7 => [:click(tile)]
+    8 => [:shade(tile)]
+    9 | 10 => [:suppose]
+    11 => [:keep]
+    12 => [:rub_out]
+    13 => [:undo]
+    14 => [:undo, :undo, :redo]
+    15 => [:redo]
+    16 => [:start_over]
+    17 => [:reload]
+    else => [:other_wall]
+  }
+}
+
+test "the page agrees with a plain model of marks, chalk, cracks, Undo and saving" {
+  set_time_limit(120s)
+  carvings = [Hour.first, :second].map(hour => Choice.hour(hour).wall().carving)
+  tab = open_tab("/?wall=hour-1")
+  var rng = random.new(each(0..3)), model = Model {}
+  for _ in 0..100 {
+    for move in draw_moves(edit rng, model) {
+      make_on_page(tab, move, model.wall)
+      model.make(move)
+      compare(tab, model, carvings[model.wall])
+    }
+  }
+
+  expect model.is_lit.has(true)
+}
