@@ -14,7 +14,13 @@ spec fn is_faithful(inscription: Inscription, grid: Grid, speaker: Tile) -> Bool
     and inscription.named == inscription.statement.subject.tiles(grid, speaker)
 }
 
+spec fn names_another(inscription: Inscription, speaker: Tile) -> Bool {
+  any tile in inscription.named { tile != speaker }
+}
+
 pub fn inscribe(statement: Statement, grid: Grid, speaker: Tile) -> Inscription? {
+  claim if result is some(inscription) { names_another(inscription, speaker) }
+
   sentence = try sentence_for(statement, grid, speaker)
   Inscription { statement, sentence, named: statement.subject.tiles(grid, speaker) }
 }
@@ -32,6 +38,8 @@ pub type Carving { pub readonly grid: Grid, pub readonly inscriptions: List<Insc
   claim every inscription in @inscriptions {
     every tile in inscription.named { tile < @inscriptions.size }
   }
+  // Every tile names at least one other.
+  claim every speaker, inscription in @inscriptions { names_another(inscription, speaker) }
 
 // Returns none unless there's a statement for each tile, and words for each statement.
 pub fn carve(grid: Grid, statements: [Statement]) -> Carving? {

@@ -12,7 +12,10 @@ pub fn marks_stated(words: Str, carving: Carving) -> List<Verdict?> {
     if word.size == 2 and word[1].is_digit() {
       subjects.push(Int(word[1] - '1') * carving.grid.columns + Int(word[0] - 'A'))
     } else if word is "honest" | "lies" | "lie" {
-      for tile in subjects { marks[tile] = if word == "honest" { :honest } else { :lie } }
+      for tile in subjects {
+        marks[tile] = if word == "honest" { :honest } else { :lie }
+      }
+
       subjects.clear()
     }
   }

@@ -64,3 +64,15 @@ test "a sentence names just the tiles that the checker uses, and means what it c
     }
   }
 }
+
+// The test above samples the pairs, to try them with every amount and every speaker.
+test "every pair of tiles is named rightly" {
+  grid = Grid { columns: each(2, 3, 4, 5), rows: each(2, 3, 4, 5) }
+  for first in 0..grid.size() {
+    for second in 0..grid.size() {
+      statement = Statement { subject: :pair(first, second), amount: :alike }
+      expect (sentence_for(statement, grid, 0) is none) == (first == second)
+      check_wording(statement, grid, 0)
+    }
+  }
+}
