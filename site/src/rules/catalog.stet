@@ -75,7 +75,4 @@ pub proof fn code_reads_back(choice: Choice) { claim Choice.from_code(choice.cod
 // No two walls are saved under one code.
 pub proof fn codes_differ(one: Choice, other: Choice) {
   claim if one != other { one.code() != other.code() }
-
-  code_reads_back(one)
-  code_reads_back(other)
 }

@@ -261,8 +261,6 @@ proof fn findings_survive_narrowing(
     :rest_are(:lie) => high == most and (later == earlier or low == high)
     :contradiction => false
   }
-
-  prove can_be(said, :honest, low, low) or can_be(said, :lie, low, low)
 }
 
 proof fn more_marks_narrow_the_count(tiles: [Tile], fewer: [Verdict?], more: [Verdict?]) {

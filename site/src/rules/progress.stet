@@ -46,12 +46,6 @@ pub fn cracked_tiles(wall: Wall, marks: [Verdict?]) -> List<Tile> {
 
   var cracked = List<Tile>()
   for tile in 0..marks.size {
-    invariant every reading: List<Verdict> {
-      if spells_out(marks, reading) and cracked.is_empty() {
-        every done in 0..tile { wall.carving.is_shaded_rightly(done, reading) }
-      }
-    }
-
     if is_cracked(wall, marks, tile) { cracked.push(tile) }
   }
 

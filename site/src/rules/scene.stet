@@ -85,9 +85,5 @@ fn chalk(edit faces: List<Face>, chalked: [(Tile, Verdict)], number: Int) {
   claim marks_on(faces) == chalked_over(marks_on(old faces), chalked)
   claim every face in faces { not face.is_cracked }
 
-  for done, (tile, verdict) in chalked {
-    invariant marks_on(faces) == chalked_over(marks_on(old faces), chalked[..done])
-
-    faces[tile] = Face { mark: verdict, chalk_number: number }
-  }
+  for (tile, verdict) in chalked { faces[tile] = Face { mark: verdict, chalk_number: number } }
 }

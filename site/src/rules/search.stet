@@ -1,6 +1,6 @@
 // Finds the shortest argument on a wall. `is_valid` shows that its conclusion is right, and the
 // search is proved to miss no argument, and never to fail that check.
-import ./argument { Argument, follow, holds_up, is_dead_end, rules_out }
+import ./argument { Argument, follow, followed, holds_up, is_dead_end, rules_out }
 import ./carving { Carving }
 import ./grid { Tile }
 import ./inference { consult }
@@ -69,6 +69,16 @@ fn path_to_contradiction(carving: Carving, marks: [Verdict?], steps_left: Size) 
   }
 
   for speaker in 0..carving.size() {
+    // No earlier speaker leads to a contradiction.
+    invariant every done in 0..speaker {
+      match consult(carving, marks, done) {
+        :nothing => true
+        :contradiction => false
+        else =>
+          steps_left == 0 or not can_refute(carving, followed(carving, marks, done), steps_left - 1)
+      }
+    }
+
     finding = consult(carving, marks, speaker)
     if finding == :contradiction { return [speaker] }
     if finding == :nothing or steps_left == 0 { continue }

@@ -63,6 +63,7 @@ pub fn reason_out(carving: Carving, max_steps: StepLimit) -> Reasoning {
       if carving.agrees_with(reading) { completes(reading, marks) }
     }
 
+    // A player who has the earlier marks, and lacks this one, can use this argument to get it.
     invariant reaches_from_anywhere(carving, marks, max_steps)
 
     prove every other: List<Verdict?> {
