@@ -23,27 +23,52 @@ Neighbors share an edge. Above, below, left and right run straight to the edge o
 
 ## The rules that it keeps
 
-**Proved,** of the checker's meaning for each statement:
+### Proved
+
+The proofs are about site/src/rules/. They take the checker's meaning for each statement as given, and stop where the page calls the rules or draws their answers.
+
+**Walls**
 
 - In a wall's solution, a tile is shaded exactly when its statement is false, and no other shading has that property. So no wall has a paradox or a second reading. Each carving is checked as it's made, and discarded if it fails.
+- Every tile names at least one other. Its words, and the tiles that the checker counts for it, are made from the same statement. What the words mean is only tested.
 - You win with a finished wall that agrees with itself, and with nothing else.
-- You never see a crack while all your marks are right, except the one that a hint supposes. If you've marked every tile and haven't won, some tile is cracked.
-- A hint never concludes a wrong mark, or calls a right one a mistake. The search for an argument isn't proved. Its answer is checked on every call, and that check is proved.
-- Chalk never changes your firm marks, and rubbing it out leaves just those.
-- A tile's words, and the tiles that the checker counts for it, are made from the same statement.
 
-**Only tested:**
+**Cracks.** These are proved of the faces that the view is given. Drawing a face is only tested.
 
-- That the English names exactly the tiles that the checker uses, and means what it checks. A reader in the tests, which shares no code with the rules, parses every kind of sentence from every place on every size of wall. It samples the pairs of named tiles.
+- With no hint open, a tile is cracked just if it's marked, and no way of marking the open tiles would make its statement fit that mark. Then it, or a tile that it names, has a wrong mark. A wrong mark may crack nothing yet.
+- A hint about wrong marks cracks just those. An argument cracks just the tile that it breaks, at its last beat.
+- You never see a crack while all your marks are right, except one that a hint's chalk really contradicts. If you've marked every tile and haven't won, some tile is cracked.
+
+**Hints.** Their sentences, and the button that takes their advice, are only tested.
+
+- There's a hint from every position but the solved one, on every wall, in whatever order you've marked it. Finding it and working out its beats always ends, and never panics unless the stack runs out.
+- If you have wrong marks, the hint lists all of them and no others.
+- Otherwise it argues about an open tile, and concludes the right mark. It takes at most four steps between its supposition and its contradiction.
+- Each step chalks open tiles, with marks that its tile's statement forces, given what the wall shows by then. The last beat's tile is contradicted by what the wall shows. A hint's chalk never hides a mark of yours.
+
+**Marks and chalk.** These are proved of each move on a board. Undo, Start over and the controls that make the moves are only tested.
+
+- Marking a tile leaves every other tile alone.
+- Starting to suppose and marking in chalk never change your firm marks, and rubbing out leaves just those. Keeping the chalk makes it firm, and changes no mark.
+
+**Saves and links.** Writing the journal to the browser, and reading it back, are only tested.
+
+- Recording a wall in the journal stores its board, and leaves every other wall's board, and whether that's solved, as it was. A solved wall stays solved.
+- A wall's code reads back as the same hour, day or fresh wall, so no two share a code.
+
+### Only tested
+
+- That the English names exactly the tiles that the checker uses, and means what it checks. A reader in the tests, which shares no code with the rules, parses every kind of sentence from every place on every size of wall. It tries every pair of named tiles in one sentence, and samples the pairs in the rest.
+- That a hint's words follow its argument. On the twelve hours, 24 daily walls and 45 fresh ones, each beat has to cite marks that are on the wall, and that are enough for what it concludes.
 - That carving a wall always finishes, and that the wall is as hard as was asked.
-- That there's a hint from any unfinished position, with at most four steps between its supposition and its contradiction, and that its words follow the argument.
-- All that the page draws and does, including highlights, counts, saving, Undo and the keys.
+- That a code goes on meaning the same wall. A save or a link holds only the code, so a change to the mason, the vocabulary or the search would change what they mean. Tests pin all twelve hours, four days and six fresh walls, both in the rules and on the page, and the first 30 fresh walls of each size in the rules.
+- All that the page draws and does, including highlights, counts, chalk numbers, saving, Undo and the keys. One test plays long games against a plain model.
 
-A save or a link holds only a wall's code, so a change to the mason or the vocabulary would change what they mean. A test pins five walls to catch that.
+All the walls are saved as one value. So if two tabs save within a few milliseconds, one's move may be lost, and if the save is damaged so that it can't be read, every wall starts afresh.
 
 ## The code
 
-- site/src/rules/ has no state and no views. Start with statement.stet, carving.stet and wall.stet. inference.stet, argument.stet and search.stet do the reasoning, and mason.stet carves the walls.
+- site/src/rules/ has no state and no views. Start with statement.stet, carving.stet and wall.stet. inference.stet, argument.stet and search.stet do the reasoning, and solvable.stet proves that a hint is always there. mason.stet carves the walls, and scene.stet decides what each tile shows.
 - site/src/game.stet, lesson.stet and showing.stet have the state, and site/src/views/ draws it.
 
 The page uses Stet's look, icons, dialogs, toasts, tooltips, shortcuts and undo. It leaves widgets/list_keys, which moves along one axis where a wall has two, and widgets/tabs, since the hours are links with addresses of their own and often none is selected.
