@@ -57,6 +57,16 @@ test "Undo never brings marks from another wall, or erases another tab's" {
   expect tab.is_disabled("Undo")
 }
 
+test "a move on another wall in another tab leaves this tab's Undo and hint alone" {
+  tab = open_tab("/?wall=hour-3")
+  enter_marks(tab, "HLHL")
+  for button in ["Start over", "Hint"] { tab.click(button) }
+  open_tab("/?wall=hour-1").click(stone("A1"))
+  expect tab.is_enabled("Undo") and tab.count(css(".beats")) == 1
+  tab.click("Undo")
+  expect shown_marks(tab) == "HLHL....."
+}
+
 test "a solved wall can be played again, and its hour stays lit" {
   tab = open_tab("/")
   enter_marks(tab, "HLLH")
