@@ -20,6 +20,7 @@ type Move =
   | start_over
   | other_wall
   | reload
+  | shade_in_other_tab(wall: Size, tile: Size)
 
 // Unlike a Board, this keeps the chalk apart from the firm marks.
 type Slate { firm: List<u8>, chalk: List<(Size, u8)> = [], is_supposing: Bool = false }
@@ -72,8 +73,23 @@ fn Model.step_to(edit self, slate: Slate) {
   @future.clear()
 }
 
+// Another tab shares the slates, and costs this one its Undo only by changing the slate that's
+// shown.
+fn Model.make_in_other_tab(edit self, wall: Size, move: Move) {
+  var other = Model { wall, slates: @slates, is_lit: @is_lit }
+  other.make(move)
+  self = if other.slates[@wall] == @slates[@wall] {
+    Model { ..self, slates: other.slates, is_lit: other.is_lit }
+  } else {
+    Model { wall: @wall, slates: other.slates, is_lit: other.is_lit }
+  }
+}
+
 fn Model.make(edit self, move: Move) {
-  if @is_solved() and move is not :start_over | :other_wall | :reload { return }
+  if @is_solved() and move is not :start_over | :other_wall | :reload | :shade_in_other_tab(_, _) {
+    return
+  }
+
   slate = copy @slates[@wall]
   letters = slate.letters().into_bytes()
   match move {
@@ -97,6 +113,7 @@ fn Model.make(edit self, move: Move) {
     }
     :other_wall => self = Model { wall: 1 - @wall, slates: @slates, is_lit: @is_lit }
     :reload => self = Model { wall: @wall, slates: @slates, is_lit: @is_lit }
+    :shade_in_other_tab(wall, tile) => @make_in_other_tab(wall, :shade(tile))
   }
 }
 
@@ -116,6 +133,11 @@ fn make_on_page(tab: BrowserTab, move: Move, wall: Size) {
     :start_over => press_if_offered(tab, "Start over")
     :other_wall => tab.click(css("nav a", text: "{2 - wall}"))
     :reload => tab.reload()
+    :shade_in_other_tab(its_wall, tile) => {
+      other = open_tab("/?wall=hour-{its_wall + 1}")
+      other.right_click(css("#tile-{tile}"))
+      other.close()
+    }
   }
 }
 
@@ -124,6 +146,8 @@ fn compare(tab: BrowserTab, model: Model, carving: Carving) {
   expect shown_marks(tab) == slate.letters()
   expect is_won(tab) == model.is_solved()
   expect tab.is_visible("Rub it out") == slate.is_supposing
+  expect tab.is_enabled("Undo") == (model.past.size > 0 and not model.is_solved())
+  expect tab.is_enabled("Redo") == (model.future.size > 0 and not model.is_solved())
   expect tab.texts(css("nav .solved"))
     == [0, 1].filter(wall => model.is_lit[wall]).map(wall => "{wall + 1}")
 
@@ -147,7 +171,7 @@ fn draw_moves(edit rng: random.Rng, model: Model) -> List<Move> {
   wanted =
     List.filled_by(solution.size, it => it).first_where(it => letters[it] != solution[it]) else tile
   if model.is_solved() and rng.below(2) == 0 { return [:start_over] }
-  match rng.below(20) {
+  match rng.below(22) {
     0..=5 => [if solution[wanted] == 'L' { :shade(wanted) } else { :click(wanted) }]
     6 | 7 => [:click(tile)]
     8 => [:shade(tile)]
@@ -159,11 +183,12 @@ fn draw_moves(edit rng: random.Rng, model: Model) -> List<Move> {
     15 => [:redo]
     16 => [:start_over]
     17 => [:reload]
-    else => [:other_wall]
+    18 | 19 => [:other_wall]
+    else => [:shade_in_other_tab(rng.below(2), rng.below(4))]
   }
 }
 
-test "the page agrees with a plain model of marks, chalk, cracks, Undo and saving" {
+test "the page agrees with a plain model of marks, chalk, cracks, Undo, saving and other tabs" {
   set_time_limit(120s)
   carvings = [Hour.first, :second].map(hour => Choice.hour(hour).wall().carving)
   tab = open_tab("/?wall=hour-1")
