@@ -11,7 +11,7 @@ import ./rules/journal { Journal }
 import ./rules/progress
 import ./rules/verdict { Verdict }
 
-live saved = storage.slot("journal", Journal {}, on.outside_change: forget_the_past())
+live saved = storage.slot("journal", Journal {}, on.outside_change: hear_other_tab())
 pub live journal = @saved.value
 
 // This is settled as the page opens, so that winning a wall doesn't whisk it away.
@@ -31,6 +31,9 @@ pub live can_undo = @history.can_undo() and not @is_solved
 pub live can_redo = @history.can_redo() and not @is_solved
 pub live is_blank = @board.marks.all(mark => mark is none)
 
+// The board that the history leads up to, and that any open hint is about.
+var known_board = @board
+
 // The tile that the pointer or the keyboard is on.
 pub var pointed: Tile? = none
 
@@ -44,7 +47,13 @@ task arrive {
 // Old moves and hints make no sense on another wall, or on one that another tab has changed.
 fn forget_the_past() {
   @history.clear()
+  @known_board = @board
   lesson.close()
+}
+
+// The journal holds every wall, so the change may have been to some other one.
+fn hear_other_tab() {
+  if @board != @known_board { forget_the_past() }
 }
 
 pub fn open(next: Choice) { router.push("?wall={next.code()}") }
@@ -88,6 +97,7 @@ fn save(take next: Board) {
   (played, is_won) = (@choice, progress.is_solved(@wall, next.marks))
   if is_won { next.keep_chalk() }
   @saved.change(it => it.record(played, next, is_won))
+  @known_board = next
   lesson.close()
 }
 

@@ -67,6 +67,14 @@ test "a move on another wall in another tab leaves this tab's Undo and hint alon
   expect shown_marks(tab) == "HLHL....."
 }
 
+test "a save on another wall that this tab hasn't heard of yet is kept, and so is Undo" {
+  tab = open_tab("/?wall=hour-1")
+  tab.store(:local, "journal", earlier_visit, is_heard: false)
+  tab.click(stone("A1"))
+  expect tab.is_enabled("Undo")
+  expect shown_marks(open_tab("/?wall=hour-2")) == "L....H"
+}
+
 test "a solved wall can be played again, and its hour stays lit" {
   tab = open_tab("/")
   enter_marks(tab, "HLLH")
