@@ -97,6 +97,25 @@ test "winning a wall and starting it over leave the other walls' saves alone" {
   expect later.texts(css("nav .solved")) == ["1", "3"]
 }
 
+test "one damaged board costs no other wall its marks, and no hour its light" {
+  tab = open_tab("/?wall=hour-2")
+  damaged = earlier_visit.replace(`"hour-2"`, `"hour-4":{"marks":["lye"]},"hour-2"`)
+  tab.store(:local, "journal", damaged)
+  tab.reload()
+  tab.click(stone("B1"))
+  tab.reload()
+  expect shown_marks(tab) == "LH...H" and tab.texts(css("nav .solved")) == ["3"]
+}
+
+test "the page says so if none of the save can be read" {
+  warning = "Your saved marks couldn’t be read, so the walls start afresh."
+  tab = open_tab("/")
+  expect not tab.is_visible(warning)
+  tab.store(:local, "journal", earlier_visit[..40])
+  tab.reload()
+  expect tab.is_visible(warning)
+}
+
 test "three tabs that take turns on different walls lose none of each other's marks" {
   tabs = ["hour-3", "hour-4", "tablet-3"].map(code => open_tab("/?wall={code}"))
   for turn in 0..6 { tabs[turn % 3].right_click(css("#tile-{turn}")) }
