@@ -35,6 +35,12 @@ task report_broken_link {
   toasts.show("That link names no wall, so here is another.", kind: :warning)
 }
 
+task report_unreadable_save {
+  run while game.is_save_unreadable
+
+  toasts.show("Your saved marks couldn’t be read, so the walls start afresh.", kind: :warning)
+}
+
 view Page() {
   <div class="page dark" on.keydown={keys.press(event)}>
     <Desert hour={@hour} is_dawn={@is_dawn}/>

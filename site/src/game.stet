@@ -7,12 +7,15 @@ import ./lesson
 import ./rules/board { Board, mark_after }
 import ./rules/catalog { Choice, Scale }
 import ./rules/grid { Tile }
-import ./rules/journal { Journal }
+import ./rules/journal { Journal, read_journal }
 import ./rules/progress
 import ./rules/verdict { Verdict }
 
-live saved = storage.slot("journal", Journal {}, on.outside_change: hear_other_tab())
+live saved =
+  storage.slot("journal", Journal {}, from_text: read_journal, on.outside_change: hear_other_tab())
+
 pub live journal = @saved.value
+pub live is_save_unreadable = @saved.is_unreadable
 
 // This is settled as the page opens, so that winning a wall doesn't whisk it away.
 var first_choice = Choice.hour(@journal.unsolved_hours().first() else :twelfth)

@@ -59,8 +59,9 @@ test "whichever parts of a save are damaged, the others are kept through the nex
   tab.store(:local, "journal", "\{\"boards\":{all_boards},\"solved\":{all_solved}\}")
   tab.visit("/?wall=hour-1")
   tab.click(stone("A1"))
+  tab.reload()
   for index, hour in hours {
-    tab.visit("/?wall=hour-{hour}")
+    tab.click(css("nav a", text: "{hour}"))
     expect shown_marks(tab) == marks[index] and tab.texts(css("nav .solved")) == lit
   }
 }

@@ -1,11 +1,40 @@
 // Everything that's saved between visits.
-import json { Json }
+import json { Json, RawJson }
 import ./board { Board }
 import ./catalog { Choice, Hour, codes_differ }
 
 // Both fields go by a wall's code. A wall stays in `solved` even if it's started over.
 pub data Journal { boards: Map<Text, Board> = Map(), solved: List<Text> = [] }
 Journal is Json
+
+// A part that can't be read is left out, so that it costs no other wall anything. Returns none if
+// the save is too damaged to have parts.
+pub fn read_journal(saved: Str) -> Journal? {
+  claim every journal: Journal {
+    if json.means(saved, journal) { result == journal }
+  }
+
+  json.try_decode<Journal>(saved) else try salvage(saved)
+}
+
+pub proof fn save_reads_back(journal: Journal) {
+  claim read_journal(json.encode(journal)) == journal
+}
+
+fn salvage(saved: Str) -> Journal? {
+  fields = try json.try_decode<Map<Text, RawJson>>(saved)
+  boards = json.try_decode<Map<Text, RawJson>>(fields.get("boards")?.text() else "")
+  solved = json.try_decode<List<RawJson>>(fields.get("solved")?.text() else "")
+  if boards is none and solved is none { return none }
+
+  var journal = Journal {}
+  for code, written in boards else Map() {
+    if json.try_decode<Board>(written.text()) is some(board) { journal.boards[code] = board }
+  }
+
+  journal.solved = (solved else []).filter_map(code => json.try_decode<Text>(code.text()))
+  journal
+}
 
 // A saved board of the wrong size was edited by hand or by another version, so it's ignored.
 pub fn Journal.board_for(self, choice: Choice, size: Size) -> Board {
