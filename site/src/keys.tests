@@ -33,3 +33,21 @@ test "the arrows find their way on a wall that isn't square, and a key redoes a 
   for key in ["down", "down", "right", "t", "up", "f", "ctrl+z", "ctrl+shift+z"] { tab.press(key) }
   expect shown_marks(tab) == ".L..H."
 }
+
+test "the keys still work on the tile that has the focus, once the mouse has crossed the wall" {
+  tab = open_tab("/?wall=hour-3")
+  for key in ["right", "right", "down"] { tab.press(key) }
+  for target in [stone("C3"), css("h1")] { tab.hover(target) }
+  for key in ["t", "right", "f"] { tab.press(key) }
+  expect shown_marks(tab) == "....HL..."
+}
+
+test "a tile that scrolls under a resting mouse doesn't take the keys" {
+  tab = open_tab("/?wall=hour-12")
+  tab.resize(1000, 420)
+  tab.hover(stone("D2"))
+  for _ in 0..2 { tab.press("down") }
+  expect tab.bounding_box(css("h1")).y < -100.0
+  tab.press("t")
+  expect tab.texts(css("[data-mark='honest'] .label")) == ["D4"]
+}
