@@ -1,3 +1,4 @@
+import random
 import test_tabs { css, open_tab }
 import ./player { is_won, shown_marks, stone }
 
@@ -50,4 +51,58 @@ test "a tile that scrolls under a resting mouse doesn't take the keys" {
   expect tab.bounding_box(css("h1")).y < -100.0
   tab.press("t")
   expect tab.texts(css("[data-mark='honest'] .label")) == ["D4"]
+}
+
+// Where an arrow leads on a wall of five by five.
+fn tile_after(arrow: Str, tile: Int) -> Int {
+  match arrow {
+    "left" if tile % 5 > 0 => tile - 1
+    "right" if tile % 5 < 4 => tile + 1
+    "up" if tile >= 5 => tile - 5
+    "down" if tile < 20 => tile + 5
+    else => tile
+  }
+}
+
+test "the keys go to the tile that the mouse has just moved onto, or else the one with the focus" {
+  set_time_limit(120s)
+  tab = open_tab("/?wall=hour-11")
+  tab.click("Hour 12")
+  tab.resize(1000, 420)
+  expect tab.bounding_box(css(".masonry")).height > 420.0
+  tab.press("down")
+
+  var rng = random.new(each(0..3)), focused = 0
+  var hovered: Int? = none
+  for _ in 0..50 {
+    match rng.below(10) {
+      0 => {
+        tile = rng.below(25)
+        tab.hover(css("#tile-{tile}"))
+        hovered = tile
+      }
+      1 => {
+        tab.hover(css(".sphinx"))
+        hovered = none
+      }
+      2 => {
+        tab.hover(css(".sphinx"))
+        tab.back()
+        tab.forward()
+        hovered = none
+      }
+      3..=6 => {
+        arrow = ["left", "right", "up", "down", "down"][rng.below(5)]
+        tab.press(arrow)
+        focused = tile_after(arrow, hovered.take() else focused)
+        expect tab.attribute(css(".speaking"), "id") == "tile-{focused}"
+      }
+      else => {
+        tab.press("f")
+        expect tab.count(css("#tile-{hovered else focused}[data-mark='lie']")) == 1
+        tab.press("backspace")
+        expect tab.count(css("[data-mark='open']")) == 25
+      }
+    }
+  }
 }
