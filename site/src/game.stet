@@ -40,6 +40,9 @@ var known_board = @board
 // The tile that the pointer or the keyboard is on.
 pub var pointed: Tile? = none
 
+// The keys can scroll the wall under a resting mouse, which then enters tiles without meaning to.
+var is_mouse_resting = false
+
 task arrive {
   restart on @choice
 
@@ -69,6 +72,21 @@ pub fn look_away() { @pointed = none }
 
 pub fn leave(tile: Tile) {
   if @pointed == tile { @pointed = none }
+}
+
+pub fn rest_mouse() { @is_mouse_resting = true }
+
+pub fn move_mouse(tile: Tile) {
+  @is_mouse_resting = false
+  point_at(tile)
+}
+
+pub fn enter_by_mouse(tile: Tile) {
+  if not @is_mouse_resting { point_at(tile) }
+}
+
+pub fn leave_by_mouse(tile: Tile) {
+  if not @is_mouse_resting { leave(tile) }
 }
 
 // Makes a move that can be undone.

@@ -19,6 +19,7 @@ pub live commands = Shortcut.all.map(id => shortcuts.Command { id, label: id.lab
 var listener = shortcuts.Listener()
 
 pub fn press(key: KeyEvent) {
+  game.rest_mouse()
   if @listener.press(key, @commands) is some(shortcut) {
     run(shortcut)
   } else if direction_of(key.key) is some((across, down)) and not (key.alt or key.meta) {

@@ -41,8 +41,10 @@ pub view Stone(tile: Tile, inscription: Inscription, face: Face) {
     style.--order={tile}
     data-mark={state_name(mark)}
     aria-label="{label}, {state_name(mark)}: {inscription.sentence.text()}"
-    on.pointerenter={if not event.touch { game.point_at(tile) }}
-    on.pointerleave={if not event.touch { game.leave(tile) }}
+    on.pointerenter={if not event.touch { game.enter_by_mouse(tile) }}
+    on.pointermove={if not event.touch { game.move_mouse(tile) }}
+    on.pointerleave={if not event.touch { game.leave_by_mouse(tile) }}
+    on.keydown={if game.pointed is none { game.point_at(tile) }}
     on.focus={game.point_at(tile)}
     on.blur={game.leave(tile)}
     on.pointerdown={@is_first_tap = event.touch and game.pointed != tile}
