@@ -1,5 +1,5 @@
 import random
-import test_tabs { css, open_tab }
+import test_tabs { BrowserTab, css, open_tab }
 import ./player { is_won, shown_marks, stone }
 
 with test_tabs
@@ -105,4 +105,16 @@ test "the keys go to the tile that the mouse has just moved onto, or else the on
       }
     }
   }
+}
+
+fn hold(tab: BrowserTab, key: Str, repeats: Int) {
+  tab.key_down(key)
+  for _ in 0..repeats { tab.key_repeat(key) }
+  tab.key_up(key)
+}
+
+test "holding H down opens a hint, and doesn't play the wall" {
+  tab = open_tab("/")
+  hold(tab, "h", 12)
+  expect not is_won(tab) and tab.texts(css(".beats li")) == ["Suppose that A2 is honest."]
 }
