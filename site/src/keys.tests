@@ -118,3 +118,24 @@ test "holding H down opens a hint, and doesn't play the wall" {
   hold(tab, "h", 12)
   expect not is_won(tab) and tab.texts(css(".beats li")) == ["Suppose that A2 is honest."]
 }
+
+// Each of these has moves to undo and to redo, and leaves the focus on a tile or on a hint.
+fn game_in_progress(browser: Str, last_key: Str) -> BrowserTab {
+  tab = open_tab("/?wall=hour-3", browser: browser)
+  for key in ["right", "f", "right", "t", "f", "t", "ctrl+z", "ctrl+z", last_key] { tab.press(key) }
+  tab
+}
+
+test "a held key acts once, unless it's an arrow, Undo or Redo" {
+  keys = each(Shortcut.all.map(it => it.keys.replace("mod", "ctrl")) + ["enter", "space", "down"])
+  last_key = each("left", "h")
+  pressed = game_in_progress("pressed", last_key)
+  pressed.press(keys)
+  if keys is "down" | "ctrl+z" | "ctrl+shift+z" { pressed.press(keys) }
+
+  held = game_in_progress("held", last_key)
+  parts = keys.split('+').list()
+  for modifier in parts[..parts.size - 1] { held.key_down(modifier) }
+  hold(held, parts[parts.size - 1], 1)
+  expect held.screen() == pressed.screen()
+}
