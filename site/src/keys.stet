@@ -3,15 +3,15 @@ import widgets/shortcuts
 import ./game
 import ./lesson
 
-pub table Shortcut | keys: Str     | label: Str {
-  honest           | "t"           | "Mark as honest"
-  lie              | "f"           | "Mark as a lie"
-  clear            | "backspace"   | "Clear the mark"
-  hint             | "h"           | "Hint, or its next step"
-  close            | "escape"      | "Close the hint"
-  suppose          | "s"           | "Suppose, or rub out"
-  undo             | "mod+z"       | "Undo"
-  redo             | "mod+shift+z" | "Redo"
+pub table Shortcut | keys: Str     | label: Str               | repeats: Bool {
+  honest           | "t"           | "Mark as honest"         | false
+  lie              | "f"           | "Mark as a lie"          | false
+  clear            | "backspace"   | "Clear the mark"         | false
+  hint             | "h"           | "Hint, or its next step" | false
+  close            | "escape"      | "Close the hint"         | false
+  suppose          | "s"           | "Suppose, or rub out"    | false
+  undo             | "mod+z"       | "Undo"                   | true
+  redo             | "mod+shift+z" | "Redo"                   | true
 }
 
 pub live commands = Shortcut.all.map(id => shortcuts.Command { id, label: id.label, keys: id.keys })
@@ -21,7 +21,10 @@ var listener = shortcuts.Listener()
 pub fn press(key: KeyEvent) {
   game.rest_mouse()
   if @listener.press(key, @commands) is some(shortcut) {
-    run(shortcut)
+    if shortcut.repeats or not key.repeat { run(shortcut) }
+  } else if key.key == "Enter" and key.repeat {
+    // The browser would click the tile or the button again.
+    key.prevent_default()
   } else if direction_of(key.key) is some((across, down)) and not (key.alt or key.meta) {
     key.prevent_default()
     move(across, down)
