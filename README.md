@@ -7,13 +7,23 @@ There are twelve walls, one for each hour of the night, from 2 × 2 to 5 × 5. *
 - **Hover** over a tile, or tap it once, to light up the tiles that it speaks of.
 - **Click** for honest, and again for a lie. A tile cracks if your marks contradict it.
 - **Suppose** lets you try marks in chalk, and then keep them or rub them out.
-- **Hint** has the sphinx suppose something, and follow it a step at a time to a contradiction. If you have wrong marks, she points those out first.
+- **Hint** has the sphinx suppose something, and follow it a step at a time to a contradiction. If you have wrong marks, she points those out first. She gives no hint while you're supposing.
+- **Keys** act on the tile that you last moved to, by the mouse or the arrows, or else on the one with the focus. Only the arrows, Undo and Redo repeat when they're held.
+- **Undo** goes back as far as when you opened the wall, or when another tab last changed it. It can't take back a win.
 
 It's written in Stet, whose pages are experimental, and has been tried only in Chromium.
 
     stet run --watch                  # serves the page, and needs Node 22.15 or later
     stet prove --thorough
     stet test --thorough --scripts
+
+## Questions for the owner
+
+- Should "The tiles above me" say that it means just those in a straight line? The same goes for below, left and right. Hovering and the help show it, but a player who takes the words to mean whole rows or columns gets another answer, several or none, on seven of the twelve hours.
+- Should Start over ask first? Undo brings the marks back, but not after a reload or a visit to another wall.
+- What should a click do to a tile that a hint has chalked? It counts as open, so one click marks it honest, even if the hint has just shown that it isn't.
+- Should a screen reader hear that a tile is chalked or cracked? Its name gives only its mark and its words.
+- Is it worth moving players' saves to a key for each wall? They're one value, so if two tabs save within a few milliseconds, one's move may be lost.
 
 ## How the brief was read
 
@@ -51,9 +61,10 @@ The proofs are about site/src/rules/. They take the checker's meaning for each s
 - Marking a tile leaves every other tile alone.
 - Starting to suppose and marking in chalk never change your firm marks, and rubbing out leaves just those. Keeping the chalk makes it firm, and changes no mark.
 
-**Saves and links.** Writing the journal to the browser, and reading it back, are only tested.
+**Saves and links.** Keeping the journal in the browser, and sharing it between tabs, are only tested.
 
 - Recording a wall in the journal stores its board, and leaves every other wall's board, and whether that's solved, as it was. A solved wall stays solved.
+- A save that isn't damaged reads back as the journal that was written.
 - A wall's code reads back as the same hour, day or fresh wall, so no two share a code.
 
 ### Only tested
@@ -62,9 +73,8 @@ The proofs are about site/src/rules/. They take the checker's meaning for each s
 - That a hint's words follow its argument. On the twelve hours, 24 daily walls and 45 fresh ones, each beat has to cite marks that are on the wall, and that are enough for what it concludes.
 - That carving a wall always finishes, and that the wall is as hard as was asked.
 - That a code goes on meaning the same wall. A save or a link holds only the code, so a change to the mason, the vocabulary or the search would change what they mean. Tests pin all twelve hours, four days and six fresh walls, both in the rules and on the page, and the first 30 fresh walls of each size in the rules.
-- All that the page draws and does, including highlights, counts, chalk numbers, saving, Undo and the keys. One test plays long games against a plain model.
-
-All the walls are saved as one value. So if two tabs save within a few milliseconds, one's move may be lost, and if the save is damaged so that it can't be read, every wall starts afresh.
+- That a damaged part of a save is dropped without costing any other wall its marks. If none of it can be read, as when it's cut short, the page says so and every wall starts afresh.
+- All that the page draws and does, including highlights, counts, chalk numbers, saving, Undo and the keys. One test plays long games against a plain model, with a second tab joining in.
 
 ## The code
 
