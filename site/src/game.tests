@@ -75,6 +75,18 @@ test "a save on another wall that this tab hasn't heard of yet is kept, and so i
   expect shown_marks(open_tab("/?wall=hour-2")) == "L....H"
 }
 
+test "a tab that missed a save on its own wall catches up, and doesn't erase it" {
+  tab = open_tab("/?wall=hour-2")
+  enter_marks(tab, ".HH")
+  tab.click("Undo")
+  tab.store(:local, "journal", earlier_visit, is_heard: false)
+  tab.click(each(stone("A2"), "Suppose", "Undo", "Redo", "Start over"))
+  expect shown_marks(tab) == "L....H" and tab.is_disabled("Undo") and tab.is_disabled("Redo")
+  tab.click(stone("B1"))
+  tab.reload()
+  expect shown_marks(tab) == "LH...H"
+}
+
 test "a solved wall can be played again, and its hour stays lit" {
   tab = open_tab("/")
   enter_marks(tab, "HLLH")
