@@ -115,9 +115,9 @@ pub fn redo_move() {
 }
 
 fn save(take next: Board) {
-  (played, is_won) = (@choice, progress.is_solved(@wall, next.marks))
+  (played, seen, is_won) = (@choice, @board, progress.is_solved(@wall, next.marks))
   if is_won { next.keep_chalk() }
-  @saved.change(it => it.record(played, next, is_won))
+  @saved.change(it => it.record(played, seen, next, is_won))
   @known_board = next
   lesson.close()
 }

@@ -54,9 +54,16 @@ spec fn is_same_under(code: Str, before: Journal, after: Journal) -> Bool {
     and after.solved.has(code) == before.solved.has(code)
 }
 
-pub fn Journal.record(edit self, choice: Choice, board: Board, is_solved: Bool) {
-  claim @boards.get(choice.code()) == board
-  claim @solved.has(choice.code()) == (is_solved or (old @solved).has(choice.code()))
+// Records a move that the player made from `seen` to `board`.
+pub fn Journal.record(edit self, choice: Choice, seen: Board, board: Board, is_solved: Bool) {
+  spec is_up_to_date = (old self).board_for(choice, seen.marks.size) == seen
+  claim if is_up_to_date {
+    @boards.get(choice.code()) == board
+      and @solved.has(choice.code()) == (is_solved or (old @solved).has(choice.code()))
+  }
+
+  // A move never replaces marks that its player hasn't seen.
+  claim if not is_up_to_date { identical(self, old self) }
 
   // Nothing changes under any other code, even one that this version doesn't know.
   claim every code: Text {
