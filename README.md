@@ -63,7 +63,8 @@ The proofs are about site/src/rules/. They take the checker's meaning for each s
 
 **Saves and links.** Keeping the journal in the browser, and sharing it between tabs, are only tested.
 
-- Recording a wall in the journal stores its board, and leaves every other wall's board, and whether that's solved, as it was. A solved wall stays solved.
+- Recording a move in the journal stores its board, unless the journal has a different one from what the player saw. Then the move is dropped, so a tab that's out of date erases nothing.
+- Recording leaves every other wall's board, and whether that's solved, as it was. A solved wall stays solved.
 - A save that isn't damaged reads back as the journal that was written.
 - A wall's code reads back as the same hour, day or fresh wall, so no two share a code.
 

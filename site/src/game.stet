@@ -120,6 +120,9 @@ fn save(take next: Board) {
   @saved.change(it => it.record(played, seen, next, is_won))
   @known_board = next
   lesson.close()
+
+  // If this tab had missed a save, the move was dropped, and the board is the other tab's.
+  hear_other_tab()
 }
 
 pub fn mark(tile: Tile, verdict: Verdict?) {

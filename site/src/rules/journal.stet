@@ -77,6 +77,7 @@ pub fn Journal.record(edit self, choice: Choice, seen: Board, board: Board, is_s
     codes_differ(other, choice)
   }
 
+  if @board_for(choice, seen.marks.size) != seen { return }
   @boards[choice.code()] = board
   if is_solved and not @has_solved(choice) { @solved.push(choice.code()) }
 }
