@@ -10,6 +10,9 @@ There are twelve walls, one for each hour of the night, from 2 × 2 to 5 × 5. *
 - **Hint** has the sphinx suppose something, and follow it a step at a time to a contradiction. If you have wrong marks, she points those out first. She gives no hint while you're supposing.
 - **Keys** act on the tile that you last moved to, by the mouse or the arrows, or else on the one with the focus. Only the arrows, Undo and Redo repeat when they're held.
 - **Undo** goes back as far as when you opened the wall, or when another tab last changed it. It can't take back a win.
+- **Start over** doesn't ask first, since Undo brings the marks back.
+
+A screen reader hears a tile's mark, then "in chalk" and "cracked" just when it's drawn so, and then its words. Cracks keep clear of a tile's words, and a name such as "Column C" is never split between lines. On a narrow screen, a hint leaves as much of the wall in view as its words and buttons allow.
 
 It's written in Stet, whose pages are experimental, and has been tried only in Chromium.
 
@@ -17,17 +20,15 @@ It's written in Stet, whose pages are experimental, and has been tried only in C
     stet prove --thorough
     stet test --thorough --scripts
 
-## Questions for the owner
+## Limits
 
-- Should "The tiles above me" say that it means just those in a straight line? The same goes for below, left and right. Hovering and the help show it, but a player who takes the words to mean whole rows or columns gets another answer, several or none, on seven of the twelve hours.
-- Should Start over ask first? Undo brings the marks back, but not after a reload or a visit to another wall.
-- What should a click do to a tile that a hint has chalked? It counts as open, so one click marks it honest, even if the hint has just shown that it isn't.
-- Should a screen reader hear that a tile is chalked or cracked? Its name gives only its mark and its words.
-- Is it worth moving players' saves to a key for each wall? They're one value, so if two tabs save within a few milliseconds, one's move may be lost.
+- Saves are one value, so if two tabs save within a few milliseconds, one's move may be lost.
+- A few fresh temples, such as 18621 and 30659, take some seconds to open. They stay as they are.
+- The order of the hours is fixed, though one may take more steps than the next.
 
 ## How the brief was read
 
-The brief says that a tile speaks of "other tiles", but also has one speak of "its row". Here every tile names at least one other, and may name itself too: a row, a column or the corners include a speaker who stands there, and a tile can say "B2 and I".
+The brief says that a tile speaks of "other tiles", but also has one speak of "its row". A statement may include its speaker, so long as it names another tile too: a row, a column or the corners include a speaker who stands there, and a tile can say "B2 and I".
 
 Neighbors share an edge. Above, below, left and right run straight to the edge of the wall. Tiles agree if they're all honest or all lie. Zero is even.
 
