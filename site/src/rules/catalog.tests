@@ -5,6 +5,18 @@ fn wall_called(code: Str) -> Wall { (Choice.from_code(code) else panic("no such 
 
 fn sentences(wall: Wall) -> List<Text> { wall.carving.inscriptions.map(it => it.sentence.text()) }
 
+// A wall apart from its words: whom each tile counts, which counts make it true, and its verdict.
+fn puzzle(wall: Wall) -> List<Text> {
+  var lines = List<Text>()
+  for tile, inscription in wall.carving.inscriptions {
+    size = inscription.named.size
+    truths = List.filled_by(size + 1, lies => "{inscription.statement.amount.holds(lies, size)}")
+    lines += inscription.named.map(other => "{other}") + truths + ["{wall.solution[tile].name}"]
+  }
+
+  lines
+}
+
 test "the first hour's wall" {
   wall = wall_called("hour-1")
   expect sentences(wall)
@@ -23,6 +35,10 @@ test "a code goes on meaning the same wall, and that wall is still saved under i
     expect (code, fingerprint(sentences(wall_called(code)))) == (code, pinned)
     expect Choice.from_code(code)?.code() == code
   }
+}
+
+test "however its tiles are worded, a code opens the same puzzle, with the same solution" {
+  expect fingerprint(pinned_walls.flat_map(((code, _)) => puzzle(wall_called(code)))) == 436_360
 }
 
 test "every hour is pinned, and keeps its shape" {
@@ -49,15 +65,21 @@ test "a code that names no wall is refused" {
 // So many walls also pin the mason's rarer paths, which one wall of each scale could miss.
 test "the mason finishes a fresh wall of every scale, and always the same one" {
   set_time_limit(120s)
-  (scale, pinned) = each((Scale.tablet, 905_200), (Scale.shrine, 913_744), (Scale.temple, 911_153))
-  var carved = List<Text>()
+  (scale, pinned_words, pinned_puzzles) = each(
+    (Scale.tablet, 905_200, 71_423),
+    (Scale.shrine, 913_744, 705_552),
+    (Scale.temple, 911_153, 917_082),
+  )
+  var carved = List<Text>(), puzzles = List<Text>()
   for seed in 0..30 {
     wall = Choice.fresh(scale, u32(seed)).wall()
     expect wall.carving.grid == scale.recipe.grid and words_agree_with(wall.carving, wall.solution)
     carved += sentences(wall)
+    puzzles += puzzle(wall)
   }
 
-  expect fingerprint(carved) == pinned
+  expect fingerprint(puzzles) == pinned_puzzles
+  expect fingerprint(carved) == pinned_words
 }
 
 test "the hours have the words that the sphinx introduces there" {
