@@ -1,6 +1,6 @@
 // Whole games, in which what the page shows is judged from its words alone.
 import test_tabs { BrowserTab, css, open_tab }
-import ./player { is_won, shown_marks }
+import ./player { enter_marks, is_won, shown_marks, stone }
 import ./rules/reader { Viewpoint, reads_true, tiles_named }
 
 with test_tabs
@@ -26,6 +26,30 @@ test "each tile lights up just the tiles that its words name" {
       expect tab.count(css("#tile-{tile} .filled[x='{other % 5 * 10}'][y='{other / 5 * 10}']")) == 1
     }
   }
+}
+
+test "a tile that speaks of part of its row says so, and lights up just that part" {
+  tab = open_tab("/?wall=hour-2")
+  tab.hover(stone("A2"))
+  expect tab.texts(css(".speaking .sentence")) == ["My row right of me holds only lies."]
+  expect tab.texts(css(".named .label")) == ["B2", "C2"]
+  enter_marks(tab, "HLLHLL")
+  expect is_won(tab)
+}
+
+test "a part of a row or a column takes the grammar of a whole one" {
+  tab = open_tab("/?wall=hour-12")
+  for (label, words) in [
+    ("A2", "My column below me holds both truth and lies."),
+    ("D3", "My column below me holds no lies."),
+    ("D4", "My column above me holds an odd number of lies."),
+    ("E5", "My row left of me holds both truth and lies."),
+  ] {
+    expect tab.name_of(stone(label)) == "{label}, open: {words}"
+  }
+
+  tab.click("Hour 3")
+  expect tab.name_of(stone("A2")) == "A2, open: My row right of me holds only truth or only lies."
 }
 
 test "on a solved wall, a tile is shaded exactly when its words are false" {
