@@ -6,8 +6,8 @@ pub data Viewpoint { wall: (Int, Int), me: (Int, Int) }
 
 fn place_called(label: Str) -> (Int, Int) { (Int(label[0] - 'A'), Int(label[1] - '1')) }
 
-// Returns the places that a sentence begins by naming, and how many words that took.
-fn read_subject(words: [Str], from: Viewpoint) -> (List<(Int, Int)>, Int) {
+// Returns the places that a sentence's first words name, and how many words that took.
+fn read_noun(words: [Str], from: Viewpoint) -> (List<(Int, Int)>, Int) {
   (width, height) = from.wall
   (x, y) = from.me
   match words {
@@ -21,14 +21,23 @@ fn read_subject(words: [Str], from: Viewpoint) -> (List<(Int, Int)>, Int) {
     }
     ["The", "corners", ..] =>
       ([(0, 0), (width - 1, 0), (0, height - 1), (width - 1, height - 1)], 2)
-    ["The", "tiles", "above", "me", ..] => (List.filled_by(y, i => (x, Int(i))), 4)
-    ["The", "tiles", "below", "me", ..] => (List.filled_by(height - y - 1, i => (x, y + 1 + i)), 4)
-    ["The", "tiles", "left", "of", "me", ..] => (List.filled_by(x, i => (Int(i), y)), 5)
-    ["The", "tiles", "right", "of", "me", ..] =>
-      (List.filled_by(width - x - 1, i => (x + 1 + i, y)), 5)
+    ["The", "tiles", ..] => (List.filled_by(width * height, i => (Int(i) % width, i / width)), 2)
     [other, "and", "I", ..] => ([place_called(other), from.me], 3)
     [first, "and", second, ..] => ([place_called(first), place_called(second)], 3)
     else => ([place_called(words[0])], 1)
+  }
+}
+
+// A direction narrows a noun by no more than it says: "above me" is anywhere higher on the wall.
+fn read_subject(words: [Str], from: Viewpoint) -> (List<(Int, Int)>, Int) {
+  (places, length) = read_noun(words, from)
+  (x, y) = from.me
+  match words[length..] {
+    ["above", "me", ..] => (places.filter(place => place.1 < y), length + 2)
+    ["below", "me", ..] => (places.filter(place => place.1 > y), length + 2)
+    ["left", "of", "me", ..] => (places.filter(place => place.0 < x), length + 3)
+    ["right", "of", "me", ..] => (places.filter(place => place.0 > x), length + 3)
+    else => (places, length)
   }
 }
 
