@@ -28,9 +28,9 @@ It's written in Stet, whose pages are experimental, and has been tried only in C
 
 ## How the brief was read
 
-The brief says that a tile speaks of "other tiles", but also has one speak of "its row". A statement may include its speaker, so long as it names another tile too: a row, a column or the corners include a speaker who stands there, and a tile can say "B2 and I".
+The brief says that a tile speaks of "other tiles", but also has one speak of "its row". A statement may include its speaker, so long as it names another tile too: a whole row, a whole column or the corners include a speaker who stands there, and a tile can say "B2 and I".
 
-Neighbors share an edge. Above, below, left and right run straight to the edge of the wall. Tiles agree if they're all honest or all lie. Zero is even.
+"My column above me", "My column below me", "My row left of me" and "My row right of me" run to the edge of the wall, and never include the speaker. Neighbors share an edge. Tiles agree if they're all honest or all lie. Zero is even.
 
 ## The rules that it keeps
 
@@ -74,7 +74,7 @@ The proofs are about site/src/rules/. They take the checker's meaning for each s
 - That the English names exactly the tiles that the checker uses, and means what it checks. A reader in the tests, which shares no code with the rules, parses every kind of sentence from every place on every size of wall. It tries every pair of named tiles in one sentence, and samples the pairs in the rest.
 - That a hint's words follow its argument. On the twelve hours, 24 daily walls and 45 fresh ones, each beat has to cite marks that are on the wall, and that are enough for what it concludes.
 - That carving a wall always finishes, and that the wall is as hard as was asked.
-- That a code goes on meaning the same wall. A save or a link holds only the code, so a change to the mason, the vocabulary or the search would change what they mean. Tests pin all twelve hours, four days and six fresh walls, both in the rules and on the page, and the first 30 fresh walls of each size in the rules.
+- That a code goes on meaning the same wall. A save or a link holds only the code, so a change to the mason, the vocabulary or the search would change what they mean. Tests pin all twelve hours, four days and six fresh walls, both in the rules and on the page, and the first 30 fresh walls of each size in the rules. The rules pin their puzzles and solutions apart from their words too.
 - That a damaged part of a save is dropped without costing any other wall its marks. If none of it can be read, as when it's cut short, the page says so and every wall starts afresh.
 - All that the page draws and does, including highlights, counts, chalk numbers, saving, Undo and the keys. One test plays long games against a plain model, with a second tab joining in.
 

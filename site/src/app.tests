@@ -99,6 +99,8 @@ test "the largest wall fits a small phone, and a laptop without scrolling" {
     expect not tab.overflows_horizontally(css("#tile-{tile} .sentence"))
   }
 
-  tab.resize(1366, 700)
-  expect tab.bounding_box(css(".page")).height == 700.0
+  for (width, height) in [(1366, 700), (1280, 800)] {
+    tab.resize(width, height)
+    expect tab.bounding_box(css(".page")).height == F64(height)
+  }
 }

@@ -66,9 +66,9 @@ test "a code that names no wall is refused" {
 test "the mason finishes a fresh wall of every scale, and always the same one" {
   set_time_limit(120s)
   (scale, pinned_words, pinned_puzzles) = each(
-    (Scale.tablet, 905_200, 71_423),
-    (Scale.shrine, 913_744, 705_552),
-    (Scale.temple, 911_153, 917_082),
+    (Scale.tablet, 202_154, 71_423),
+    (Scale.shrine, 520_682, 705_552),
+    (Scale.temple, 941_955, 917_082),
   )
   var carved = List<Text>(), puzzles = List<Text>()
   for seed in 0..30 {
@@ -84,7 +84,8 @@ test "the mason finishes a fresh wall of every scale, and always the same one" {
 
 test "the hours have the words that the sphinx introduces there" {
   for (code, word) in [
-    ("hour-2", "My row"), ("hour-3", "neighbors"), ("hour-7", "odd"), ("hour-7", "even"),
+    ("hour-2", "My row holds"), ("hour-2", "My row right of me"), ("hour-3", "neighbors"),
+    ("hour-7", "odd"), ("hour-7", "even"),
   ] {
     expect sentences(wall_called(code)).any(sentence => sentence.contains(word))
   }

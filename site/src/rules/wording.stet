@@ -24,7 +24,8 @@ table form_of(subject: Subject) -> Form {
   :tile(_)                                       => :one
   :pair(_, _) or :tile_and_me(_)                 => :two
   :my_row or :my_column or :row(_) or :column(_) => :line
-  :neighbors or :corners or :above or :below or :left or :right => :group
+  :above or :below or :left or :right            => :line
+  :neighbors or :corners                         => :group
 }
 
 fn suits(form: Form, tile_count: Size) -> Bool {
@@ -46,10 +47,10 @@ fn name_of(subject: Subject, grid: Grid) -> Text {
     :column(column) => "Column {column_letter(column)}"
     :neighbors => "My neighbors"
     :corners => "The corners"
-    :above => "The tiles above me"
-    :below => "The tiles below me"
-    :left => "The tiles left of me"
-    :right => "The tiles right of me"
+    :above => "My column above me"
+    :below => "My column below me"
+    :left => "My row left of me"
+    :right => "My row right of me"
   }
 }
 

@@ -15,9 +15,9 @@ pub view Help(on.close) {
         <h3>"Reading the tiles"</h3>
         <ul>
           <li>"Hover over a tile, or tap it, to light up the tiles that it speaks of."</li>
-          <li>"A row, a column or the corners include the speaker, if it stands there."</li>
+          <li>"A whole row, a whole column or the corners include the speaker, if it stands there."</li>
+          <li>"“My column above me”, “My column below me”, “My row left of me” and “My row right of me” run to the wall’s edge, and never include the speaker."</li>
           <li>"Neighbors share an edge."</li>
-          <li>"Above, below, left and right run in a straight line to the wall’s edge."</li>
           <li>"Tiles agree if they are all honest, or all lie."</li>
           <li>"Zero is an even number."</li>
         </ul>

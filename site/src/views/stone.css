@@ -10,7 +10,7 @@
   background: var(--face) radial-gradient(at 25% 15%, #ffffff1c, #0000 60%, #00000014);
   box-shadow: var(--bevel);
   color: var(--ink);
-  font: 400 clamp(11px, min(var(--tile-width) * 0.115, var(--tile-height) * 0.17), 22px) / 1.15 var(--font-heading);
+  font: 400 clamp(11px, min(var(--tile-width) * 0.11, var(--tile-height) * 0.17), 22px) / 1.15 var(--font-heading);
   text-align: center;
   white-space: normal;
   cursor: pointer;
