@@ -1,4 +1,4 @@
-import test_tabs { css, open_tab }
+import test_tabs { css, open_blank_tab, open_tab }
 import ./player { enter_marks, is_won, shown_marks, stone }
 
 with test_tabs
@@ -17,6 +17,36 @@ test "a hint chalks its supposition, breaks it, and marks the opposite" {
 
   tab.click("Mark A2")
   expect shown_marks(tab) == "..L." and tab.count(css(".chalked, .cracked, .beats")) == 0
+}
+
+test "a click on the tile that a hint has settled takes its advice, as one move" {
+  (code, label, conclusion, marks) =
+    each(("hour-1", "A2", "A2 lies", "..L."), ("hour-5", "C1", "C1 is honest", "..H......"))
+  tab = open_tab("/?wall={code}")
+  for button in ["Hint", "And then?"] { tab.click(button) }
+  expect tab.is_visible("That’s a contradiction, so {conclusion}.")
+  tab.click(stone(label))
+  expect shown_marks(tab) == marks and tab.count(css(".chalked, .cracked, .beats")) == 0
+  tab.click("Undo")
+  expect shown_marks(tab) == ".".repeat(marks.size) and tab.is_disabled("Undo")
+}
+
+test "a finger's first tap on that tile leaves the hint open, and its second takes the advice" {
+  tab = open_blank_tab()
+  tab.add_touch_screen()
+  tab.visit("/")
+  for target in ["Hint", "And then?", stone("A2")] { tab.tap(target) }
+  expect tab.is_visible("Mark A2")
+  tab.tap(stone("A2"))
+  expect shown_marks(tab) == "..L." and tab.count(css(".chalked, .cracked, .beats")) == 0
+}
+
+test "while a hint only supposes, a click on its tile marks it honest" {
+  tab = open_tab("/")
+  tab.click("Hint")
+  tab.click(stone("A2"))
+  expect shown_marks(tab) == "..H." and tab.count(css(".chalked, .beats")) == 0
+  expect tab.texts(css(".cracked .label")) == ["A2"]
 }
 
 test "a hint can go back, and closing it leaves the wall as it was" {
