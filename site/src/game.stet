@@ -4,7 +4,7 @@ import storage
 import extra/undo
 import widgets/toasts
 import ./lesson
-import ./rules/board { Board, mark_after }
+import ./rules/board { Board }
 import ./rules/catalog { Choice, Scale }
 import ./rules/grid { Tile }
 import ./rules/journal { Journal, read_journal }
@@ -140,7 +140,7 @@ pub fn clear(tiles: [Tile]) {
   play((edit next) => for tile in tiles { next.mark(tile, none) })
 }
 
-pub fn cycle(tile: Tile) { mark(tile, mark_after(@board.marks[tile])) }
+pub fn click(tile: Tile) { mark(tile, lesson.shown.telling.mark_on_click(@board.marks, tile)) }
 
 // Gives the tile this verdict, or clears it if it has that already.
 pub fn toggle(tile: Tile, verdict: Verdict) {

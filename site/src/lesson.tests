@@ -1,4 +1,5 @@
-import test_tabs { css, open_blank_tab, open_tab }
+import random
+import test_tabs { BrowserTab, css, open_blank_tab, open_tab }
 import ./player { enter_marks, is_won, shown_marks, stone }
 
 with test_tabs
@@ -85,4 +86,53 @@ test "hints alone solve a wall" {
   }
 
   expect is_won(tab) and tab.is_disabled("Hint")
+}
+
+// Presses a tile by the mouse, Enter or Space.
+fn press_somehow(edit rng: random.Rng, tab: BrowserTab, tile: Int) {
+  match rng.below(3) {
+    0 => tab.click(css("#tile-{tile}"))
+    1 => tab.press_in(css("#tile-{tile}"), "enter")
+    else => tab.press_in(css("#tile-{tile}"), "space")
+  }
+}
+
+// Returns whether the hint has reached its conclusion.
+fn hear_beats(tab: BrowserTab, beats: Int) -> Bool {
+  tab.click("Hint")
+  for _ in 1..beats {
+    if tab.is_visible("And then?") { tab.click("And then?") }
+  }
+
+  tab.count(css(".conclusion")) == 1
+}
+
+test "a hint changes what a press does only to the tile that it has settled, which it marks rightly" {
+  set_time_limit(120s)
+  solution = "HLLHLL"
+  tab = open_tab("/?wall=hour-2")
+  var rng = random.new(each(0..3))
+  while not is_won(tab) {
+    var marks = shown_marks(tab).into_bytes()
+    tab.click("Hint")
+    id = tab.attribute(css(".chalked"), "id")
+    argued = id?.strip_prefix("tile-")?.to_int() else panic("the hint chalked no tile")
+    tab.click("Close")
+
+    // First a press that may be early, or on some other tile, and is undone.
+    has_concluded = hear_beats(tab, rng.between(1, 3))
+    is_elsewhere = has_concluded or rng.below(2) == 0
+    tile = if is_elsewhere { (argued + rng.between(1, 5)) % 6 } else { argued }
+    press_somehow(edit rng, tab, tile)
+    var cycled = copy marks
+    cycled[tile] = if marks[tile] == '.' { 'H' } else if marks[tile] == 'H' { 'L' } else { '.' }
+    expect shown_marks(tab) == cycled.utf8_lossy()
+    tab.click("Undo")
+
+    expect hear_beats(tab, 6)
+    press_somehow(edit rng, tab, argued)
+    marks[argued] = solution[argued]
+    expect shown_marks(tab) == marks.utf8_lossy()
+      and tab.count(css(".chalked, .cracked, .beats")) == 0
+  }
 }

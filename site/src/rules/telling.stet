@@ -1,5 +1,7 @@
 // A hint, as far as it has been told. Proofs can't see into the page's live values, so the hint and
 // its beats are put together here.
+import ./board { mark_after }
+import ./grid { Tile }
 import ./hint { Hint, hint_for }
 import ./verdict { Verdict }
 import ./walkthrough { Beat, chalks_only_open_tiles, walk_through }
@@ -32,5 +34,27 @@ pub fn tell(wall: Wall, marks: [Verdict?], beats_told: Size) -> Telling {
     advice,
     told: beats[..min(beats_told, beats.size)],
     is_finished: beats_told >= beats.size,
+  }
+}
+
+// The mark that a click gives a tile. `marks` are the player's own, without the hint's chalk.
+pub fn Telling.mark_on_click(self, marks: [Verdict?], tile: Tile) -> Verdict? {
+  require tile < marks.size
+
+  // A click takes a tile round its states, unless a hint has reached its conclusion about it.
+  claim (@is_finished and @advice is some(:argument(argument)) and argument.tile == tile)
+    or result == mark_after(marks[tile])
+
+  mark_after(marks[tile])
+}
+
+// A click on the tile that a finished hint argues about gives it the right mark, and so never the
+// one that was just refuted.
+pub proof fn click_keeps_faith(wall: Wall, marks: [Verdict?], beats_told: Size) {
+  require marks.size == wall.solution.size
+  spec telling = tell(wall, marks, beats_told)
+  claim if telling.is_finished and telling.advice is some(:argument(argument)) {
+    clicked = telling.mark_on_click(marks, argument.tile)
+    clicked == wall.solution[argument.tile] and clicked != argument.supposed
   }
 }

@@ -19,7 +19,7 @@ pub view Stone(tile: Tile, inscription: Inscription, face: Face) {
   var is_first_tap = false
 
   fn press() {
-    if not @is_first_tap { game.cycle(tile) }
+    if not @is_first_tap { game.click(tile) }
     @is_first_tap = false
     game.point_at(tile)
   }
