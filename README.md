@@ -7,7 +7,7 @@ There are twelve walls, one for each hour of the night, from 2 × 2 to 5 × 5. *
 - **Hover** over a tile, or tap it once, to light up the tiles that it speaks of.
 - **Click** for honest, and again for a lie. A tile cracks if your marks contradict it.
 - **Suppose** lets you try marks in chalk, and then keep them or rub them out.
-- **Hint** has the sphinx suppose something, and follow it a step at a time to a contradiction. If you have wrong marks, she points those out first. She gives no hint while you're supposing.
+- **Hint** has the sphinx suppose something, and follow it a step at a time to a contradiction. Once she concludes, a click on that tile takes her advice, as do Enter, Space and the tap that would mark it. If you have wrong marks, she points those out first. She gives no hint while you're supposing.
 - **Keys** act on the tile that you last moved to, by the mouse or the arrows, or else on the one with the focus. Only the arrows, Undo and Redo repeat when they're held.
 - **Undo** goes back as far as when you opened the wall, or when another tab last changed it. It can't take back a win.
 - **Start over** doesn't ask first, since Undo brings the marks back.
@@ -50,12 +50,13 @@ The proofs are about site/src/rules/. They take the checker's meaning for each s
 - A hint about wrong marks cracks just those. An argument cracks just the tile that it breaks, at its last beat.
 - You never see a crack while all your marks are right, except one that a hint's chalk really contradicts. If you've marked every tile and haven't won, some tile is cracked.
 
-**Hints.** Their sentences, and the button that takes their advice, are only tested.
+**Hints.** Their sentences, the button that takes their advice, and that a click, a tap or a key makes the mark that the rules give for a click, are only tested.
 
 - There's a hint from every position but the solved one, on every wall, in whatever order you've marked it. Finding it and working out its beats always ends, and never panics unless the stack runs out.
 - If you have wrong marks, the hint lists all of them and no others.
 - Otherwise it argues about an open tile, and concludes the right mark. It takes at most four steps between its supposition and its contradiction.
 - Each step chalks open tiles, with marks that its tile's statement forces, given what the wall shows by then. The last beat's tile is contradicted by what the wall shows. A hint's chalk never hides a mark of yours.
+- A click on the tile that a finished hint argues about gives it the right mark, and never the one that was just refuted. Any other click gives the mark that it would with no hint open.
 
 **Marks and chalk.** These are proved of each move on a board. Undo, Start over and the controls that make the moves are only tested.
 

@@ -45,7 +45,10 @@ pub fn Telling.mark_on_click(self, marks: [Verdict?], tile: Tile) -> Verdict? {
   claim (@is_finished and @advice is some(:argument(argument)) and argument.tile == tile)
     or result == mark_after(marks[tile])
 
-  mark_after(marks[tile])
+  match @advice {
+    some(:argument(argument)) if @is_finished and argument.tile == tile => argument.supposed.opposite()
+    else => mark_after(marks[tile])
+  }
 }
 
 // A click on the tile that a finished hint argues about gives it the right mark, and so never the
