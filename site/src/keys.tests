@@ -53,6 +53,18 @@ test "a tile that scrolls under a resting mouse doesn't take the keys" {
   expect tab.texts(css("[data-mark='honest'] .label")) == ["D4"]
 }
 
+test "the keys carry on from the player's tile once a hint is closed, or its advice is taken" {
+  (hint_keys, marks, arrow, label) =
+    each(("h escape", "....", "left", "A2"), ("h h h", "..L.", "up", "B1"))
+  tab = open_tab("/")
+  for key in ["right", "right", "down"] { tab.press(key) }
+  expect tab.is_focused(stone("B2"))
+  for key in hint_keys.split(' ') { tab.press(key) }
+  tab.press(arrow)
+  expect shown_marks(tab) == marks and tab.texts(css(".speaking .label")) == [label]
+  expect tab.is_focused(stone(label))
+}
+
 // Where an arrow leads on a wall of five by five.
 fn tile_after(arrow: Str, tile: Int) -> Int {
   match arrow {
