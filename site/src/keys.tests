@@ -119,6 +119,78 @@ test "the keys go to the tile that the mouse has just moved onto, or else the on
   }
 }
 
+// Presses some arrow, and returns the tile that it has to lead to.
+fn follow_arrow(edit rng: random.Rng, tab: BrowserTab, from: Int) -> Int {
+  arrow = ["left", "right", "up", "down"][rng.below(4)]
+  tab.press(arrow)
+  tile = tile_after(arrow, from)
+  expect tab.attribute(css(".speaking"), "id") == "tile-{tile}"
+  expect tab.is_focused(css("#tile-{tile}"))
+  tile
+}
+
+// Does something that leaves a hint open, and returns the tile that the player is then on.
+fn wander(edit rng: random.Rng, tab: BrowserTab, from: Int) -> Int {
+  tile = rng.below(25)
+  has_more = tab.is_visible("And then?")
+  match rng.below(6) {
+    0 => return follow_arrow(edit rng, tab, from)
+    1 => {
+      tab.focus(css("#tile-{tile}"))
+      return tile
+    }
+    2 if has_more => {
+      tab.hover(css("#tile-{tile}"))
+      tab.press("h")
+      return tile
+    }
+    3 if has_more => tab.click("And then?")
+    4 => for target in [css("#tile-{tile}"), css("h1")] { tab.hover(target) }
+    else => if has_more { tab.press("h") }
+  }
+
+  from
+}
+
+type Ending = escape | close | advice_by_h | advice_by_enter | advice_by_mouse | suppose | other_tab
+
+fn end_hint(tab: BrowserTab, ending: Ending) {
+  while tab.count(css(".beats")) > 0 {
+    match ending {
+      :escape => tab.press("escape")
+      :close => tab.click("Close")
+      :advice_by_h => tab.press("h")
+      :advice_by_enter => tab.press_in(css(".speech .primary"), "enter")
+      :advice_by_mouse => tab.click(css(".speech .primary"))
+      :suppose => for _ in 0..2 { tab.press("s") }
+      :other_tab => {
+        other = open_tab(tab.address())
+        for button in ["Suppose", "Rub it out"] { other.click(button) }
+        other.close()
+      }
+    }
+  }
+}
+
+test "whatever happens in a hint, and however it ends, the keys carry on from the last tile moved to" {
+  set_time_limit(120s)
+  tab = open_tab("/?wall=hour-12")
+  var rng = random.new(each(0..3)), tile = 12
+  tab.focus(css("#tile-12"))
+  for ending in Ending.all {
+    if rng.below(3) == 0 {
+      tile = rng.below(25)
+      tab.hover(css("#tile-{tile}"))
+    }
+
+    tab.press("h")
+    for _ in 0..rng.below(4) { tile = wander(edit rng, tab, tile) }
+    end_hint(tab, ending)
+    expect tab.is_focused(css("#tile-{tile}"))
+    tile = follow_arrow(edit rng, tab, tile)
+  }
+}
+
 fn hold(tab: BrowserTab, key: Str, repeats: Int) {
   tab.key_down(key)
   for _ in 0..repeats { tab.key_repeat(key) }
