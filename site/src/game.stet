@@ -47,6 +47,7 @@ task arrive {
   restart on @choice
 
   look_away()
+  lesson.forget_place()
   forget_the_past()
 }
 
@@ -67,6 +68,11 @@ pub fn open(next: Choice) { router.push("?wall={next.code()}") }
 pub fn open_fresh(scale: Scale) { open(:fresh(scale, u32(Random.below(100_000)))) }
 
 pub fn point_at(tile: Tile) { @pointed = tile }
+
+pub fn move_to(tile: Tile) {
+  Window.focus("tile-{tile}")
+  point_at(tile)
+}
 
 pub fn look_away() { @pointed = none }
 

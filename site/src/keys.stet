@@ -36,7 +36,7 @@ fn run(shortcut: Shortcut) {
     :honest => if game.pointed is some(tile) { game.toggle(tile, :honest) }
     :lie => if game.pointed is some(tile) { game.toggle(tile, :lie) }
     :clear => if game.pointed is some(tile) { game.mark(tile, none) }
-    :hint => lesson.go_on()
+    :hint => lesson.go_on_by_key()
     :close => lesson.close()
     :suppose => if game.board.is_supposing { game.rub_out() } else { game.suppose() }
     :undo => game.undo_move()
@@ -53,12 +53,11 @@ table direction_of(key: Str) -> (Int, Int)? {
 }
 
 fn move(across: Int, down: Int) {
-  next = if game.pointed is some(tile) {
+  next = if (game.pointed else lesson.place) is some(tile) {
     game.wall.carving.grid.step(tile, across, down)
   } else {
     0
   }
 
-  Window.focus("tile-{next}")
-  game.point_at(next)
+  game.move_to(next)
 }

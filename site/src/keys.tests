@@ -65,6 +65,30 @@ test "the keys carry on from the player's tile once a hint is closed, or its adv
   expect tab.is_focused(stone(label))
 }
 
+test "a click or the mouse on another tile during a hint takes the keys there" {
+  tab = open_tab("/?wall=hour-3")
+  for key in ["right", "right", "h"] { tab.press(key) }
+  if each(true, false) {
+    tab.click(stone("C3"))
+  } else {
+    tab.hover(stone("C3"))
+    tab.press("escape")
+  }
+
+  tab.press("left")
+  expect tab.is_focused(stone("B3"))
+}
+
+test "the place that a hint keeps doesn't follow the player to another wall" {
+  tab = open_tab("/")
+  tab.click("Hour 3")
+  tab.press_in(stone("C3"), "h")
+  tab.back()
+  expect tab.count(css(".speaking")) == 0
+  tab.press("right")
+  expect tab.is_focused(stone("A1"))
+}
+
 // Where an arrow leads on a wall of five by five.
 fn tile_after(arrow: Str, tile: Int) -> Int {
   match arrow {

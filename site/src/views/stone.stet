@@ -1,6 +1,7 @@
 // One tile of the wall.
 import icons { Icon }
 import ../game
+import ../lesson
 import ../rules/carving { Inscription }
 import ../rules/grid { Tile }
 import ../rules/scene { Face }
@@ -19,9 +20,14 @@ pub view Stone(tile: Tile, inscription: Inscription, face: Face) {
   var is_first_tap = false
 
   fn press() {
+    game.point_at(tile)
     if not @is_first_tap { game.click(tile) }
     @is_first_tap = false
+  }
+
+  fn take_focus() {
     game.point_at(tile)
+    lesson.keep_place()
   }
 
   speaker = showing.speaker
@@ -45,7 +51,7 @@ pub view Stone(tile: Tile, inscription: Inscription, face: Face) {
     on.pointermove={if not event.touch { game.move_mouse(tile) }}
     on.pointerleave={if not event.touch { game.leave_by_mouse(tile) }}
     on.keydown={if game.pointed is none { game.point_at(tile) }}
-    on.focus={game.point_at(tile)}
+    on.focus={take_focus()}
     on.blur={game.leave(tile)}
     on.pointerdown={@is_first_tap = event.touch and game.pointed != tile}
     on.pointercancel={@is_first_tap = false}
