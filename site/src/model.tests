@@ -161,6 +161,8 @@ fn compare(tab: BrowserTab, model: Model, carving: Carving) {
 
   expect tab.texts(css(".cracked .label")) == cracked and tab.count(css(".crack")) == cracked.size
   expect tab.texts(css(".chalk-number, .chalked .label")) == chalked
+  expect tab.texts(css("[aria-label*=', cracked:'] .label")) == cracked
+  expect tab.texts(css("[aria-label*=', in chalk'] :is(.chalk-number, .label)")) == chalked
 }
 
 // Most of the marks head for the solution, so that walls get won, and Undo and Redo come in runs.

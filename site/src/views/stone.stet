@@ -15,6 +15,14 @@ table state_name(mark: Verdict?) -> Literal {
   some(:lie)    => "lie"
 }
 
+// What a screen reader hears of a face, as in "honest, in chalk, cracked".
+fn spoken(face: Face) -> Text {
+  var words: Text = "{state_name(face.mark)}"
+  if face.chalk_number is not none { words += ", in chalk" }
+  if face.is_cracked { words += ", cracked" }
+  words
+}
+
 pub view Stone(tile: Tile, inscription: Inscription, face: Face) {
   // A finger can't hover, so its first tap on a tile only shows what the tile refers to.
   var is_first_tap = false
@@ -46,7 +54,7 @@ pub view Stone(tile: Tile, inscription: Inscription, face: Face) {
     class.gilded={game.is_solved and mark == :honest}
     style.--order={tile}
     data-mark={state_name(mark)}
-    aria-label="{label}, {state_name(mark)}: {inscription.sentence.text()}"
+    aria-label="{label}, {spoken(face)}: {inscription.sentence.text()}"
     on.pointerenter={if not event.touch { game.enter_by_mouse(tile) }}
     on.pointermove={if not event.touch { game.move_mouse(tile) }}
     on.pointerleave={if not event.touch { game.leave_by_mouse(tile) }}
