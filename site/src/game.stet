@@ -146,7 +146,9 @@ pub fn clear(tiles: [Tile]) {
   play((edit next) => for tile in tiles { next.mark(tile, none) })
 }
 
-pub fn click(tile: Tile) { mark(tile, lesson.shown.telling.mark_on_click(@board.marks, tile)) }
+pub fn click(tile: Tile) {
+  mark(tile, lesson.shown.telling.mark_on_click(@board.marks, tile))
+}
 
 // Gives the tile this verdict, or clears it if it has that already.
 pub fn toggle(tile: Tile, verdict: Verdict) {

@@ -46,7 +46,8 @@ pub fn Telling.mark_on_click(self, marks: [Verdict?], tile: Tile) -> Verdict? {
     or result == mark_after(marks[tile])
 
   match @advice {
-    some(:argument(argument)) if @is_finished and argument.tile == tile => argument.supposed.opposite()
+    some(:argument(argument)) if @is_finished and argument.tile == tile =>
+      argument.supposed.opposite()
     else => mark_after(marks[tile])
   }
 }
@@ -55,6 +56,7 @@ pub fn Telling.mark_on_click(self, marks: [Verdict?], tile: Tile) -> Verdict? {
 // one that was just refuted.
 pub proof fn click_keeps_faith(wall: Wall, marks: [Verdict?], beats_told: Size) {
   require marks.size == wall.solution.size
+
   spec telling = tell(wall, marks, beats_told)
   claim if telling.is_finished and telling.advice is some(:argument(argument)) {
     clicked = telling.mark_on_click(marks, argument.tile)

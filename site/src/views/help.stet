@@ -15,8 +15,12 @@ pub view Help(on.close) {
         <h3>"Reading the tiles"</h3>
         <ul>
           <li>"Hover over a tile, or tap it, to light up the tiles that it speaks of."</li>
-          <li>"A whole row, a whole column or the corners include the speaker, if it stands there."</li>
-          <li>"“My column above me”, “My column below me”, “My row left of me” and “My row right of me” run to the wall’s edge, and never include the speaker."</li>
+          <li>
+            "A whole row, a whole column or the corners include the speaker, if it stands there."
+          </li>
+          <li>
+            "“My column above me”, “My column below me”, “My row left of me” and “My row right of me” run to the wall’s edge, and never include the speaker."
+          </li>
           <li>"Neighbors share an edge."</li>
           <li>"Tiles agree if they are all honest, or all lie."</li>
           <li>"Zero is an even number."</li>
