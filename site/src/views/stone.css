@@ -1,11 +1,12 @@
 .stone {
   --face: #c9a56d;
   --bevel: inset 0 2px 0 #fff4, inset 0 -3px 0 #0003, 0 2px 3px #0006;
+  --margin: 0.55em;
   position: relative;
   display: grid;
   grid-template: auto 1fr / minmax(0, 1fr);
   gap: 0;
-  padding: 0.5em 0.55em 0.4em;
+  padding: 0.5em var(--margin) 0.4em;
   border-radius: 5px;
   background: var(--face) radial-gradient(at 25% 15%, #ffffff1c, #0000 60%, #00000014);
   box-shadow: var(--bevel);
@@ -66,8 +67,25 @@
 }
 
 .stone.cracked { z-index: 2; outline: 3px solid var(--ember); outline-offset: 0; animation: shudder 0.3s; }
-.crack { position: absolute; inset: 0; width: 100%; height: 100%; fill: var(--ember); }
-.heading, .sentence { position: relative; }
+
+/* Three fissures stay in the margins, and the top one takes what room the heading has to spare. */
+.crack { position: absolute; inset: 0; }
+.fissure { position: absolute; fill: var(--ember); }
+.fissure:is(.left, .right) { width: calc(var(--margin) - 2px); height: 42%; }
+.fissure.left { top: 30%; left: 0; }
+.fissure.right { top: 48%; right: 0; }
+.fissure.bottom { bottom: 0; left: 20%; width: 66%; height: 0.68em; }
+
+.fissure.top {
+  position: static;
+  flex: 1 1 0;
+  align-self: end;
+  min-width: 0;
+  max-width: 1.6em;
+  height: 2.7em;
+  margin-inline: -0.2em;
+}
+
 
 @keyframes shudder {
   25% { translate: -2px 0; }
@@ -75,6 +93,7 @@
 }
 
 .heading {
+  container-type: inline-size;
   display: flex;
   align-items: center;
   gap: 0.35em;
@@ -85,14 +104,19 @@
   text-transform: uppercase;
 }
 
+/* In a tile this narrow, the word would leave a crack no room, and the icon says as much. */
+@container (max-width: 100px) {
+  .verdict { display: none; }
+}
+
 .sentence {
   align-self: center;
-  padding-bottom: 0.3em;
+  margin-bottom: 0.3em;
   text-wrap: balance;
 }
 
 @media (max-width: 560px) {
-  .stone { padding-inline: calc(var(--tile-width) * 0.065); }
+  .stone { --margin: calc(var(--tile-width) * 0.065); }
   .chalked :global(.plan) { visibility: hidden; }
   .heading { padding-inline: 2px; }
   .verdict { display: none; }

@@ -74,6 +74,9 @@ pub view Stone(tile: Tile, inscription: Inscription, face: Face) {
         <Icon name={if verdict == :honest { icons.feather } else { icons.venetian_mask }}/>
         <span class="verdict">{verdict.name}</span>
       }
+      if face.is_cracked {
+        <Fissure edge="top" box="14 32" outline="M5 0h9L7 11l7 7L1 32l6-13-7-7Z"/>
+      }
       <Plan grid={game.wall.carving.grid} speaker={tile} named={inscription.named}/>
     </span>
     <span class="sentence">
@@ -82,11 +85,21 @@ pub view Stone(tile: Tile, inscription: Inscription, face: Face) {
   </button>
 }
 
-// The fissures come in from the edges and stop short of the words.
-view Crack() {
-  <svg class="crack" viewBox="0 0 100 100" preserveAspectRatio="none" aria-hidden="true">
-    <path d="M58 0h7l-7 11 6 8-11 14 6-13-6-8Z"/>
-    <path d="M30 100l9-9-3-7 10-11-6 11 4 6 13-3 9 5-9-2-13 4-6 6Z"/>
-    <path d="M100 70v6l-8 3-3 8-9 2 7-4 3-9Z"/>
+// Each fissure has a box of its own, which the styles put where there can be no words.
+view Fissure(edge: Literal, box: Str, outline: Str) {
+  <svg class="fissure {edge}" viewBox="0 0 {box}" preserveAspectRatio="none" aria-hidden="true">
+    <path d={outline}/>
   </svg>
+}
+
+view Crack() {
+  <span class="crack">
+    <Fissure edge="left" box="8 40" outline="M0 4l8 9-4 8 4 9-3 10 .5-9.5L1 21l3-7-4-3Z"/>
+    <Fissure edge="right" box="8 40" outline="M8 38 0 29l4-8-4-9L3 0l-.5 11.5L7 21l-3 7 4 3Z"/>
+    <Fissure
+      edge="bottom"
+      box="90 10"
+      outline="M0 10 15 0l14 5L43 0l15 5 13-4 19 5-19-2-13 5-15-5-14 6-13-5-6 5Z"
+    />
+  </span>
 }

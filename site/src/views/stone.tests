@@ -1,4 +1,4 @@
-import test_tabs { open_tab }
+import test_tabs { BoundingBox, css, open_tab }
 import ../player { enter_marks, stone }
 
 with test_tabs
@@ -30,4 +30,36 @@ test "a wrong mark is called cracked while a hint draws it so" {
   expect tab.name_of(stone("A1")) == "A1, lie: Row 2 holds exactly one lie."
   tab.click("Hint")
   expect tab.name_of(stone("A1")) == "A1, lie, cracked: Row 2 holds exactly one lie."
+}
+
+fn is_within(inner: BoundingBox, outer: BoundingBox) -> Bool {
+  inner.x >= outer.x
+    and inner.y >= outer.y
+    and inner.x + inner.width <= outer.x + outer.width
+    and inner.y + inner.height <= outer.y + outer.height
+}
+
+test "every sentence fits its tile, and cracks are plain to see but touch no word" {
+  set_time_limit(120s)
+  (code, size) = each(("hour-12", 25), ("hour-2", 6))
+  tab = open_tab("/?wall={code}")
+  tab.set_reduced_motion(true)
+  enter_marks(tab, "H".repeat(size))
+  for (width, height) in [(1280, 800), (390, 750), (360, 740), (870, 700), (1920, 1080)] {
+    tab.resize(width, height)
+    tiles = tab.bounding_boxes(css(".stone"))
+    for tile, sentence in tab.bounding_boxes(css(".sentence")) {
+      expect is_within(sentence, tiles[tile])
+    }
+
+    expect not tab.overflows_horizontally(css(".sentence"))
+    words = tab.bounding_boxes(css(".stone :is(.label, .verdict, .sentence)"))
+    fissures = tab.bounding_boxes(css(".fissure path"))
+    expect fissures.all(fissure => not words.any(word => word.overlaps(fissure)))
+    for tile in tab.bounding_boxes(css(".cracked")) {
+      expect fissures.any(
+        it => it.overlaps(tile) and it.width > tile.width / 2.0 and it.height > 6.0
+      )
+    }
+  }
 }
