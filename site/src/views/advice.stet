@@ -6,6 +6,7 @@ import ../rules/grid { Tile }
 import ../rules/hint { Hint }
 import ../rules/narration { labels_of }
 import ../rules/walkthrough { conclusion }
+import ./prose { Prose }
 
 pub view Advice(hint: Hint) {
   match hint {
@@ -32,7 +33,7 @@ view Walkthrough(argument: Argument) {
     for index, beat in lesson.told key index {
       is_latest = index == lesson.told.size - 1
       <li class.latest={is_latest} class.broken={is_latest and lesson.is_finished}>
-        if is_latest { {beat.text} } else { {beat.gist} }
+        <Prose words={if is_latest { beat.text } else { beat.gist }}/>
       </li>
     }
   </ol>

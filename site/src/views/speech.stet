@@ -5,6 +5,7 @@ import ../rules/catalog { Scale }
 import ../rules/narration { why_it_cracked }
 import ./advice { Advice }
 import ./greetings { greeting_for }
+import ./prose { Prose }
 
 pub view Speech() {
   <section class="speech" aria-label="The sphinx says" aria-live="polite" tabindex="-1">
@@ -51,7 +52,7 @@ view Cracks() {
       "{game.cracked.size} tiles have cracked."
     }
   </h2>
-  <p>{why_it_cracked(game.wall.carving, game.board.marks, tile)}</p>
+  <p><Prose words={why_it_cracked(game.wall.carving, game.board.marks, tile)}/></p>
 }
 
 view Praise() {

@@ -8,6 +8,7 @@ import ../rules/scene { Face }
 import ../rules/verdict { Verdict }
 import ../showing
 import ./plan { Plan }
+import ./prose { Prose }
 
 table state_name(mark: Verdict?) -> Literal {
   none          => "open"
@@ -80,7 +81,7 @@ pub view Stone(tile: Tile, inscription: Inscription, face: Face) {
       <Plan grid={game.wall.carving.grid} speaker={tile} named={inscription.named}/>
     </span>
     <span class="sentence">
-      <b>{inscription.sentence.subject}</b>" {inscription.sentence.predicate}."
+      <b><Prose words={inscription.sentence.subject}/></b>" {inscription.sentence.predicate}."
     </span>
   </button>
 }
