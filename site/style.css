@@ -29,6 +29,7 @@ dialog h2 { color: var(--gold); font: 700 1.4rem var(--font-heading); }
   box-shadow: 0 8px 30px #0007;
   color: var(--ink);
   font: 1.06rem / 1.35 var(--font-heading);
+  scroll-margin-bottom: 4px;
 }
 
 .speech::after {

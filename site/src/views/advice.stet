@@ -9,6 +9,18 @@ import ../rules/walkthrough { conclusion }
 import ./prose { Prose }
 
 pub view Advice(hint: Hint) {
+  // On a narrow screen the hint is under the wall. Left to itself, the browser would scroll its
+  // button to the middle of the window, so this starts from the top and goes no further than it
+  // must.
+  task keep_wall_in_view {
+    restart on lesson.told.size
+
+    if not Window.matches_media("(max-width: 860px)") { return }
+    await next_draw()
+    Window.scroll("html", 0, 0)
+    Window.scroll_into_view("speech")
+  }
+
   match hint {
     :mistakes(tiles) => <Mistakes tiles={tiles}/>
     :argument(argument) => <Walkthrough argument={argument}/>

@@ -8,7 +8,7 @@ import ./greetings { greeting_for }
 import ./prose { Prose }
 
 pub view Speech() {
-  <section class="speech" aria-label="The sphinx says" aria-live="polite" tabindex="-1">
+  <section id="speech" class="speech" aria-label="The sphinx says" aria-live="polite" tabindex="-1">
     if game.is_solved {
       <Praise/>
     } else if lesson.advice is some(hint) {
