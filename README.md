@@ -50,7 +50,7 @@ The proofs are about site/src/rules/. They take the checker's meaning for each s
 - A hint about wrong marks cracks just those. An argument cracks just the tile that it breaks, at its last beat.
 - You never see a crack while all your marks are right, except one that a hint's chalk really contradicts. If you've marked every tile and haven't won, some tile is cracked.
 
-**Hints.** Their sentences, the button that takes their advice, and that a click, a tap or a key makes the mark that the rules give for a click, are only tested.
+**Hints.** Their sentences and the Mark button are only tested, and so is the page's use of the rule for a click.
 
 - There's a hint from every position but the solved one, on every wall, in whatever order you've marked it. Finding it and working out its beats always ends, and never panics unless the stack runs out.
 - If you have wrong marks, the hint lists all of them and no others.
@@ -75,13 +75,14 @@ The proofs are about site/src/rules/. They take the checker's meaning for each s
 - That the English names exactly the tiles that the checker uses, and means what it checks. A reader in the tests, which shares no code with the rules, parses every kind of sentence from every place on every size of wall. It tries every pair of named tiles in one sentence, and samples the pairs in the rest.
 - That a hint's words follow its argument. On the twelve hours, 24 daily walls and 45 fresh ones, each beat has to cite marks that are on the wall, and that are enough for what it concludes.
 - That carving a wall always finishes, and that the wall is as hard as was asked.
-- That a code goes on meaning the same wall. A save or a link holds only the code, so a change to the mason, the vocabulary or the search would change what they mean. Tests pin all twelve hours, four days and six fresh walls, both in the rules and on the page, and the first 30 fresh walls of each size in the rules. The rules pin their puzzles and solutions apart from their words too.
+- That a code goes on meaning the same wall. A save or a link holds only the code, so a change to the mason, the vocabulary or the search would change what they mean. Tests pin all twelve hours, four days and six fresh walls, both in the rules and on the page, and the first 30 fresh walls of each size in the rules. Their puzzles and solutions are also pinned apart from their words.
 - That a damaged part of a save is dropped without costing any other wall its marks. If none of it can be read, as when it's cut short, the page says so and every wall starts afresh.
-- All that the page draws and does, including highlights, counts, chalk numbers, saving, Undo and the keys. One test plays long games against a plain model, with a second tab joining in.
+- All that the page draws and does, including highlights, counts, chalk numbers, saving, Undo and the keys. One test plays long games against a plain model, with a second tab joining in. Another follows the keys through hints that end in seven ways.
+- What a screen reader calls a tile, and the layout: that cracks touch no word, that names stay whole, and that at 390 × 750 every hint on the twelfth hour leaves all five rows in view. The layout is measured only in the fonts that the tests' machine has.
 
 ## The code
 
-- site/src/rules/ has no state and no views. Start with statement.stet, carving.stet and wall.stet. inference.stet, argument.stet and search.stet do the reasoning, and solvable.stet proves that a hint is always there. mason.stet carves the walls, and scene.stet decides what each tile shows.
+- site/src/rules/ has no state and no views. Start with statement.stet, carving.stet and wall.stet. inference.stet, argument.stet and search.stet do the reasoning, and solvable.stet proves that a hint is always there. mason.stet carves the walls, scene.stet decides what each tile shows, and telling.stet what a click does.
 - site/src/game.stet, lesson.stet and showing.stet have the state, and site/src/views/ draws it.
 
 The page uses Stet's look, icons, dialogs, toasts, tooltips, shortcuts and undo. It leaves widgets/list_keys, which moves along one axis where a wall has two, and widgets/tabs, since the hours are links with addresses of their own and often none is selected.
