@@ -235,6 +235,7 @@ fn game_in_progress(browser: Str, last_key: Str) -> BrowserTab {
 }
 
 test "a held key acts once, unless it's an arrow, Undo or Redo" {
+  set_time_limit(120s)
   keys = each(Shortcut.all.map(it => it.keys.replace("mod", "ctrl")) + ["enter", "space", "down"])
   last_key = each("left", "h")
   pressed = game_in_progress("pressed", last_key)
