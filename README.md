@@ -6,13 +6,13 @@ There are twelve walls, one for each hour of the night, from 2 × 2 to 5 × 5. *
 
 - **Hover** over a tile, or tap it once, to light up the tiles that it speaks of.
 - **Click** for honest, and again for a lie. A tile cracks if your marks contradict it.
-- **Suppose** lets you try marks in chalk, and then keep them or rub them out.
-- **Hint** has the sphinx suppose something, and follow it a step at a time to a contradiction. Once she concludes, a click on that tile takes her advice, as do Enter, Space and the tap that would mark it. If you have wrong marks, she points those out first. She gives no hint while you're supposing.
+- **Suppose** lets you try marks in chalk, and then keep them or rub them out. The sphinx follows your chalk, and draws the conclusion (see Supposing).
+- **Hint** has the sphinx suppose something, and follow it a step at a time to a contradiction. Once she concludes, a click on that tile takes her advice, as do Enter, Space and the tap that would mark it. If you have wrong marks, she points those out first. While you suppose, she chalks a mark instead.
 - **Keys** act on the tile that you last moved to, by the mouse or the arrows, or else on the one with the focus. After a hint that H opened, they carry on from the tile where they were, unless you've moved to another since. Only the arrows, Undo and Redo repeat when they're held.
 - **Undo** goes back as far as when you opened the wall, or when another tab last changed it. It can't take back a win.
 - **Start over** doesn't ask first, since Undo brings the marks back.
 
-A screen reader hears a tile's mark, then "in chalk" and "cracked" just when it's drawn so, and then its words. Cracks keep clear of a tile's words, and a name such as "Column C" is never split between lines. On a narrow screen, a hint leaves as much of the wall in view as its words and buttons allow.
+A screen reader hears a tile's mark, then "in chalk", "a guess" and "cracked" just when it's drawn so, and then its words. Cracks keep clear of a tile's words, and a name such as "Column C" is never split between lines. On a narrow screen, a hint leaves as much of the wall in view as its words and buttons allow.
 
 It's written in Stet, whose pages are experimental, and has been tried only in Chromium.
 
@@ -20,8 +20,29 @@ It's written in Stet, whose pages are experimental, and has been tried only in C
     stet prove --thorough
     stet test --thorough --scripts
 
+## Supposing
+
+**Guesses.** The sphinx judges each chalk mark by the firm marks and the chalk numbered before it, afresh after every change. It *follows* if the opposite mark would leave some tile with no way to fit its words, however the open tiles were marked. That tile is its *reason*: the chalked tile itself or one that names it, marked or open, and the first in reading order if there are several. Any other mark is a *guess*, and has a dashed border and a question mark. She speaks of the chalked tile that you point at, or else of the one with the highest number. An ordinary hint's chalk is never called a guess.
+
+**Conclusions.** When a tile is cracked, she finds the first chalk mark by which the wall had a crack. The last guess at or before it is refuted, and she offers a button such as "So C2 lies". That's one move, which gives the tile the opposite mark and rubs out all later chalk.
+
+- If no earlier guess is left, that mark and the chalk before it become firm, and supposing ends.
+- Otherwise it stays in chalk, with its number. It's *concluded*, and not a guess, until it or any chalk before it is changed or cleared. That's saved with the marks, and Undo and Redo restore it.
+- If no guess is refuted, she says that one of your firm marks must be wrong, and offers no conclusion. That includes a wall that your firm marks had cracked before any chalk.
+
+**Hints.** Each press of Hint or H chalks one mark that follows, as one move, and gives its reason, whichever tile you were pointing at. She takes the first in reading order that doesn't follow from the firm marks alone, or else the first that does. If none follows, she says so. While a tile is cracked, Hint is off, and H takes the conclusion if there is one.
+
+**On a phone,** her buttons and Hint stay in view while you suppose, with as much of the wall as they allow. The wall doesn't move as you chalk.
+
+These must always hold:
+
+- While your firm marks are right, a conclusion never makes a wrong mark firm. It never changes a mark that's already firm.
+- What she says of your chalk comes from the words and marks on the wall alone, so she never gives away whether a guess is right.
+- Links and games that were saved before she followed chalk open with the same marks and chalk.
+
 ## Limits
 
+- A double click is two clicks, even on a tile that a hint has settled.
 - Saves are one value, so if two tabs save within a few milliseconds, one's move may be lost.
 - A few fresh temples, such as 18621 and 30659, take some seconds to open. They stay as they are.
 - The order of the hours is fixed, though one may take more steps than the next.
