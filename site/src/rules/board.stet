@@ -49,6 +49,24 @@ spec fn has_same_firm_marks(before: Board, after: Board) -> Bool {
     and every tile in 0..after.marks.size { firm(after, tile) == firm(before, tile) }
 }
 
+// The firm marks, and the first `count` marks in chalk.
+pub spec fn marks_up_to(board: Board, count: Int) -> [Verdict?] {
+  require 0 <= count <= board.chalked.size
+
+  range_list(0, board.marks.size)
+    .map(tile => if board.chalked[..count].has(tile) { board.marks[tile] } else { firm(board, tile) })
+}
+
+pub fn Board.marks_by(self, count: Size) -> List<Verdict?> {
+  require count <= @chalked.size
+  claim result == marks_up_to(self, count)
+
+  List.filled_by(
+    @marks.size,
+    tile => if @chalked[..count].has(tile) { @marks[tile] } else { @firm_mark(tile) },
+  )
+}
+
 pub fn Board.is_locked(self, tile: Tile) -> Bool { @is_supposing and @firm_mark(tile) is not none }
 
 pub fn Board.mark(edit self, tile: Tile, mark: Verdict?) {

@@ -1,4 +1,5 @@
 // Small carvings that were worked out by hand, and a slow, plain way to solve any carving.
+import ./board { Board }
 import ./carving { Carving, carve }
 import ./grid { Grid, Tile }
 import ./reader { Viewpoint, reads_true, tiles_named }
@@ -72,6 +73,32 @@ pub fn words_allow(carving: Carving, marks: [Verdict?], speaker: Tile) -> Bool {
   }
 
   false
+}
+
+// The first tile whose words would have no way to fit, if this tile had the other verdict.
+pub fn reason_by_words(carving: Carving, marks: [Verdict?], tile: Tile, verdict: Verdict) -> Tile? {
+  var doubted: List<Verdict?> = copy marks
+  doubted[tile] = if verdict == :lie { :honest } else { :lie }
+  for speaker, inscription in carving.inscriptions {
+    named = tiles_named(inscription.sentence.text(), seen_from(carving, speaker))
+    if speaker != tile and not named.has(tile) { continue }
+    if not words_allow(carving, doubted, speaker) { return speaker }
+  }
+
+  none
+}
+
+// Chalk is written in order, as in "B1H A1L".
+pub fn board_of(carving: Carving, firm: Str, chalk: Str) -> Board {
+  var board = Board(carving.size())
+  for tile, mark in marks_of(firm) { board.mark(tile, mark) }
+  board.suppose()
+  for word in chalk.words() {
+    tile = Size(word[1] - '1') * carving.grid.columns + Size(word[0] - 'A')
+    board.mark(tile, if word[2] == 'H' { :honest } else { :lie })
+  }
+
+  board
 }
 
 // Every way to mark this many tiles, or leave some of them open.

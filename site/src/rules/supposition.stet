@@ -1,0 +1,51 @@
+// How the sphinx follows the player's chalk. She's given a Carving and not a Wall, so she has no
+// solution to give away. A chalk mark is known by `at`, its place in the board's `chalked`.
+import ./board { Board, marks_up_to }
+import ./carving { Carving }
+import ./grid { Tile }
+import ./reason { follows, reason_for }
+
+pub type Standing = guess | follows(reason: Tile)
+
+pub spec fn is_guess(carving: Carving, board: Board, at: Int) -> Bool {
+  require 0 <= at < board.chalked.size
+
+  tile = board.chalked[at]
+  before = marks_up_to(board, at)
+  before[tile] is none
+    and board.marks[tile] is some(verdict)
+    and not follows(carving, before, tile, verdict)
+}
+
+// Returns none for chalk that adds no mark, which only a save that was edited by hand can have.
+pub fn standing_of(carving: Carving, board: Board, at: Size) -> Standing? {
+  require at < board.chalked.size and board.marks.size == carving.size()
+  claim (result == :guess) == is_guess(carving, board, at)
+  claim if result is some(:follows(reason)) {
+    board.marks[board.chalked[at]] is some(verdict)
+      and reason == reason_for(carving, board.marks_by(at), board.chalked[at], verdict)
+  }
+
+  tile = board.chalked[at]
+  before = board.marks_by(at)
+  verdict = try board.marks[tile]
+  if before[tile] is not none { return none }
+  if reason_for(carving, before, tile, verdict) is some(reason) { return :follows(reason) }
+  :guess
+}
+
+pub fn guessed_tiles(carving: Carving, board: Board) -> List<Tile> {
+  require board.marks.size == carving.size()
+  claim every tile: Tile {
+    result.has(tile) == any at in 0..board.chalked.size {
+      board.chalked[at] == tile and is_guess(carving, board, at)
+    }
+  }
+
+  var guessed = List<Tile>()
+  for at, tile in board.chalked {
+    if standing_of(carving, board, at) == :guess { guessed.push(tile) }
+  }
+
+  guessed
+}
