@@ -23,3 +23,17 @@ pub fn enter_marks(tab: BrowserTab, letters: Str) {
 }
 
 pub fn is_won(tab: BrowserTab) -> Bool { tab.is_visible("The wall agrees with itself.") }
+
+// Gives open tiles these marks in turn, written as in "B1H A1L".
+pub fn chalk(tab: BrowserTab, marks: Str) {
+  for word in marks.split(' ') {
+    if word[2] == 'H' { tab.click(stone(word[..2])) } else { tab.right_click(stone(word[..2])) }
+  }
+}
+
+// The tiles that are drawn as guesses, which a screen reader has to hear as guesses too.
+pub fn guesses(tab: BrowserTab) -> List<Text> {
+  drawn = tab.texts(css(".guess .label"))
+  expect tab.texts(css("[aria-label*=', in chalk, a guess'] .label")) == drawn
+  drawn
+}

@@ -28,6 +28,10 @@ pub fn labels_of(carving: Carving, tiles: [Tile]) -> Text {
   listed(tiles.map(tile => carving.grid.label(tile)))
 }
 
+pub fn judged(carving: Carving, tiles: [Tile], verdict: Verdict) -> Text {
+  "{labels_of(carving, tiles)} {if tiles.size == 1 { verdict.of_one } else { verdict.of_several }}"
+}
+
 pub fn quoted(carving: Carving, speaker: Tile) -> Text {
   sentence = carving.inscriptions[speaker].sentence
   "“{sentence.subject} {sentence.predicate}”"

@@ -3,13 +3,20 @@ import ./board { Board }
 import ./grid { Tile }
 import ./inference { is_contradicted }
 import ./progress { cracked_tiles, is_mistake, is_solved }
+import ./supposition { guessed_tiles, is_guess }
 import ./telling { Telling, tell }
 import ./verdict { Verdict, completes, extends }
 import ./walkthrough { Beat, chalked_over, marks_after }
 import ./wall { Wall }
 
 // `chalk_number` is set for a mark that's only supposed, and gives its place in the argument.
-pub data Face { mark: Verdict?, chalk_number: Int? = none, is_cracked: Bool = false }
+// Only the player's own chalk can be a guess.
+pub data Face {
+  mark: Verdict?,
+  chalk_number: Int? = none,
+  is_guess: Bool = false,
+  is_cracked: Bool = false,
+}
 
 pub data Scene { telling: Telling, faces: List<Face> }
 
@@ -28,6 +35,13 @@ pub fn scene_of(wall: Wall, board: Board, beats_told: Size) -> Scene {
       none => is_contradicted(wall.carving, board.marks, tile)
       some(:mistakes(_)) => is_mistake(wall, board.marks, tile)
       some(:argument(argument)) => result.telling.is_finished and tile == argument.breaks_at
+    }
+  }
+
+  // Just the player's guesses are drawn as guesses.
+  claim every tile, face in result.faces {
+    face.is_guess == any at in 0..board.chalked.size {
+      board.chalked[at] == tile and is_guess(wall.carving, board, at)
     }
   }
 
@@ -52,13 +66,13 @@ pub fn scene_of(wall: Wall, board: Board, beats_told: Size) -> Scene {
     some(:argument(argument)) => if telling.is_finished { [argument.breaks_at] } else { [] }
   }
 
-  faces = drawn_faces(board, telling.told, cracked)
+  faces = drawn_faces(board, telling.told, cracked, guessed_tiles(wall.carving, board))
   Scene { telling, faces }
 }
 
 spec fn marks_on(faces: [Face]) -> [Verdict?] { faces.map(face => face.mark) }
 
-fn drawn_faces(board: Board, told: [Beat], cracked: [Tile]) -> List<Face> {
+fn drawn_faces(board: Board, told: [Beat], cracked: [Tile], guessed: [Tile]) -> List<Face> {
   proved require every tile in cracked { tile < board.marks.size }
   proved require every beat in told {
     every (tile, _) in beat.chalked { tile < board.marks.size }
@@ -66,6 +80,7 @@ fn drawn_faces(board: Board, told: [Beat], cracked: [Tile]) -> List<Face> {
 
   claim marks_on(result) == marks_after(board.marks, told)
   claim every tile, face in result { face.is_cracked == cracked.has(tile) }
+  claim every tile, face in result { face.is_guess == guessed.has(tile) }
 
   var drawn = board.marks.map(mark => Face { mark })
   for index, tile in board.chalked { drawn[tile].chalk_number = index + 1 }
@@ -76,6 +91,7 @@ fn drawn_faces(board: Board, told: [Beat], cracked: [Tile]) -> List<Face> {
   }
 
   for tile in cracked { drawn[tile].is_cracked = true }
+  for tile in 0..drawn.size { drawn[tile].is_guess = guessed.has(tile) }
   drawn
 }
 

@@ -3,7 +3,7 @@ import ./argument { Argument, follow, followed, holds_up, is_dead_end }
 import ./carving { Carving }
 import ./grid { Tile }
 import ./inference { consult, is_contradicted }
-import ./narration { labels_of, quoted }
+import ./narration { judged, quoted }
 import ./verdict { Verdict, completes, extends }
 
 // `gist` stands in for `text` once the beat has passed. `chalked` has the marks that it supposes.
@@ -159,8 +159,4 @@ fn known_facts(carving: Carving, marks: [Verdict?], speaker: Tile) -> Text {
   }
 
   facts.join(" while ")
-}
-
-fn judged(carving: Carving, tiles: [Tile], verdict: Verdict) -> Text {
-  "{labels_of(carving, tiles)} {if tiles.size == 1 { verdict.of_one } else { verdict.of_several }}"
 }

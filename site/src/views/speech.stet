@@ -2,10 +2,10 @@
 import ../game
 import ../lesson
 import ../rules/catalog { Scale }
-import ../rules/narration { why_it_cracked }
 import ./advice { Advice }
+import ./cracks { Cracks }
 import ./greetings { greeting_for }
-import ./prose { Prose }
+import ./supposing { Supposing }
 
 pub view Speech() {
   <section id="speech" class="speech" aria-label="The sphinx says" aria-live="polite" tabindex="-1">
@@ -13,23 +13,12 @@ pub view Speech() {
       <Praise/>
     } else if lesson.advice is some(hint) {
       <Advice hint={hint}/>
+    } else if game.board.is_supposing {
+      <Supposing/>
     } else if game.cracked.size > 0 {
       <Cracks/>
-    } else if game.board.is_supposing {
-      <h2>"Let us suppose."</h2>
-      <p>
-        "Your new marks are only chalk. Guess one tile, and mark what must follow. If that cracks a tile, the guess was wrong."
-      </p>
     } else {
       <Greeting/>
-    }
-    if game.board.is_supposing {
-      <footer>
-        <button disabled={game.board.chalked.is_empty()} on.click={game.keep_chalk()}>
-          "Keep it"
-        </button>
-        <button class="primary" on.click={game.rub_out()}>"Rub it out"</button>
-      </footer>
     }
   </section>
 }
@@ -39,20 +28,6 @@ view Greeting() {
 
   <h2>{heading}</h2>
   <p>{words}</p>
-}
-
-view Cracks() {
-  // She explains the crack that the player is pointing at, or else the first.
-  tile = game.cracked.first_where(it => it == game.pointed) else game.cracked.first() else return
-
-  <h2>
-    if game.cracked.size == 1 {
-      "A tile has cracked."
-    } else {
-      "{game.cracked.size} tiles have cracked."
-    }
-  </h2>
-  <p><Prose words={why_it_cracked(game.wall.carving, game.board.marks, tile)}/></p>
 }
 
 view Praise() {

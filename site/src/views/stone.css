@@ -66,6 +66,27 @@
   font: 700 12px / 19px var(--font-sans);
 }
 
+/* A guess has a dashed border, and its number is on a square tag with a question mark. */
+.stone.guess::after {
+  content: "";
+  position: absolute;
+  inset: 0;
+  border: min(4px, var(--margin) - 2px) dashed var(--inlay);
+  border-radius: inherit;
+}
+
+.guess .chalk-number {
+  z-index: 1;
+  width: auto;
+  padding-inline: 2px;
+  border-color: var(--lapis);
+  border-radius: 3px;
+  background: #fff;
+  color: var(--lapis);
+}
+
+.guess .chalk-number::after { content: "?"; }
+
 .stone.cracked { z-index: 2; outline: 3px solid var(--ember); outline-offset: 0; animation: shudder 0.3s; }
 
 /* Three fissures stay in the margins, and the top one takes what room the heading has to spare. */

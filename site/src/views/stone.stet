@@ -20,6 +20,7 @@ table state_name(mark: Verdict?) -> Literal {
 fn spoken(face: Face) -> Text {
   var words: Text = "{state_name(face.mark)}"
   if face.chalk_number is not none { words += ", in chalk" }
+  if face.is_guess { words += ", a guess" }
   if face.is_cracked { words += ", cracked" }
   words
 }
@@ -52,6 +53,7 @@ pub view Stone(tile: Tile, inscription: Inscription, face: Face) {
     class.dimmed={speaker is not none and speaker != tile and not is_named and not game.is_solved}
     class.cracked={face.is_cracked}
     class.chalked={face.chalk_number is not none}
+    class.guess={face.is_guess}
     class.gilded={game.is_solved and mark == :honest}
     style.--order={tile}
     data-mark={state_name(mark)}

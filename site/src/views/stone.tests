@@ -19,7 +19,7 @@ test "a tile's name says that it's in the player's chalk, until that's kept" {
   tab = open_tab("/")
   tab.click("Suppose")
   tab.click(stone("A1"))
-  expect tab.name_of(stone("A1")) == "A1, honest, in chalk: Row 2 holds exactly one lie."
+  expect tab.name_of(stone("A1")) == "A1, honest, in chalk, a guess: Row 2 holds exactly one lie."
   tab.click("Keep it")
   expect tab.name_of(stone("A1")) == "A1, honest: Row 2 holds exactly one lie."
 }
