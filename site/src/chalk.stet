@@ -1,6 +1,9 @@
 // The player's supposition, as the sphinx follows it.
 import ./game
+import ./rules/conclusion { conclusion_for }
 import ./rules/remarks { remark_on }
+
+pub live offer = conclusion_for(game.wall.carving, game.board)
 
 live pointed_chalk = game.board.chalked.find_where(tile => tile == game.pointed)
 

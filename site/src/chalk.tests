@@ -1,5 +1,5 @@
 import test_tabs { BrowserTab, css, open_tab }
-import ./player { chalk, enter_marks, guesses, shown_marks, stone }
+import ./player { chalk, enter_marks, guesses, is_won, shown_marks, stone }
 
 with test_tabs
 
@@ -61,4 +61,113 @@ test "a guess is named so before its crack, and every change is judged afresh" {
   expect guesses(tab) == ["A1"]
   tab.right_click(stone("A1"))
   expect shown_marks(tab) == "L..HL." and guesses(tab) == ["A1", "A2"]
+}
+
+fn offers(tab: BrowserTab) -> List<Text> { tab.texts(css(".offer")) }
+
+// Each chalk mark's number and tile, in reading order, as in "2 A1 1 B1".
+fn numbers(tab: BrowserTab) -> Text { tab.texts(css(".chalk-number, .chalked .label")).join(" ") }
+
+fn is_supposing(tab: BrowserTab) -> Bool { tab.is_visible("Rub it out") }
+
+test "the only guess before a crack is refuted, and its opposite made firm in one move" {
+  tab = suppose_on("hour-2", "", "B1H A1H C2H A2H")
+  expect tab.texts(css(".cracked .label")) == ["A2"] and offers(tab) == ["So B1 lies"]
+  expect tab.is_visible("That refutes your guess that B1 is honest.")
+  chalk(tab, "C1L")
+  expect guesses(tab) == ["B1", "C1"] and offers(tab) == ["So B1 lies"]
+  expect tab.is_visible("The earliest crack refutes your guess that B1 is honest.")
+
+  tab.click("So B1 lies")
+  expect shown_marks(tab) == ".L...." and numbers(tab) == "" and not is_supposing(tab)
+  tab.click("Undo")
+  expect shown_marks(tab) == "HHLH.H" and numbers(tab) == "2 A1 1 B1 5 C1 4 A2 3 C2"
+  expect offers(tab) == ["So B1 lies"]
+}
+
+test "a conclusion under an earlier guess stays in chalk, through a reload and in another tab" {
+  tab = suppose_on("hour-2", "", "A1H C2H A2H")
+  other = open_tab("/?wall=hour-2")
+  expect guesses(tab) == ["A1", "C2"]
+  expect tab.is_visible("That refutes your guess that C2 is honest, given the chalk before it.")
+  tab.click("So C2 lies")
+  for _ in 0..2 {
+    for it in [tab, other] {
+      expect it.name_of(stone("A1")) == "A1, honest, in chalk, a guess: A2 is honest."
+      expect it.name_of(stone("C2")) == "C2, lie, in chalk: The corners are all honest."
+      expect shown_marks(it) == "H....L" and numbers(it) == "1 A1 2 C2"
+      expect said_of_chalk(it) == "We concluded that C2 lies, since the opposite led to a crack."
+    }
+
+    tab.reload()
+  }
+
+  tab.press_in(stone("A1"), "backspace")
+  expect guesses(tab) == ["C2"] and numbers(tab) == "1 C2"
+  tab.click("Undo")
+  expect guesses(tab) == ["A1"] and numbers(tab) == "1 A1 2 C2"
+}
+
+test "a conclusion outlasts later chalk, but not a change to itself or to earlier chalk" {
+  (label, keys, left) =
+    each(("B1", "t f backspace", "A1"), ("A1", "f t", "A1 C2"), ("C2", "t f", "A1 C2"))
+  tab = suppose_on("hour-2", "", "A1H C2H A2H")
+  tab.click("So C2 lies")
+  for button in ["Undo", "Redo"] { tab.click(button) }
+  for key in keys.split(' ') { tab.press_in(stone(label), key) }
+  expect shown_marks(tab) == "H....L" and guesses(tab).join(" ") == left
+}
+
+test "a second conclusion refutes the guess that the first one rested on" {
+  tab = suppose_on("hour-2", "", "A1L C1H B1L B2L")
+  expect guesses(tab) == ["A1", "C1"] and tab.texts(css(".cracked .label")) == ["C1"]
+  tab.click("So C1 lies")
+  expect shown_marks(tab) == "L.L..." and numbers(tab) == "1 A1 2 C1"
+  chalk(tab, "A2L C2L B2L")
+  expect guesses(tab) == ["A1"]
+  tab.click("So A1 is honest")
+  expect shown_marks(tab) == "H....." and numbers(tab) == "" and not is_supposing(tab)
+}
+
+const blame = "It took no guess to crack the wall, so one of your firm marks must be wrong."
+
+test "a crack with no guess before it is laid to the firm marks" {
+  tab = suppose_on("hour-2", ".H", "A1H C2H A2H")
+  expect guesses(tab).is_empty() and tab.texts(css(".cracked .label")) == ["A2"]
+  expect tab.is_visible(blame) and offers(tab).is_empty() and tab.is_disabled("Hint")
+  tab.press("h")
+  expect shown_marks(tab) == "HH.H.H" and is_supposing(tab)
+  tab.click("Rub it out")
+  expect shown_marks(tab) == ".H...."
+}
+
+test "no guess is refuted by a crack that the firm marks had already made" {
+  tab = suppose_on("hour-2", "....H", "A1H")
+  expect guesses(tab) == ["A1"] and tab.is_visible(blame) and offers(tab).is_empty()
+}
+
+test "a conclusion that finishes the wall wins it" {
+  tab = suppose_on("hour-2", "", "A1H B1L C1L A2H B2L C2H")
+  tab.click("So C2 lies")
+  expect is_won(tab) and numbers(tab) == ""
+}
+
+test "chalk that was saved before she followed it is judged too" {
+  tab = open_tab("/?wall=hour-2")
+  board =
+    `{"marks":["honest",null,null,"honest",null,"honest"],"is_supposing":true,"chalked":[0,5,3]}`
+  tab.store(:local, "journal", `{"boards":{"hour-2":` + board + `},"solved":[]}`)
+  tab.reload()
+  expect shown_marks(tab) == "H..H.H" and numbers(tab) == "1 A1 3 A2 2 C2"
+  expect guesses(tab) == ["A1", "C2"] and offers(tab) == ["So C2 lies"]
+}
+
+test "a save that lists an open tile as chalk, or a tile twice, still opens" {
+  tab = open_tab("/?wall=hour-2")
+  board = `{"marks":[null,null,null,null,"honest",null],"is_supposing":true,"chalked":[0,4,4,1]}`
+  tab.store(:local, "journal", `{"boards":{"hour-2":` + board + `}}`)
+  tab.reload()
+  expect shown_marks(tab) == "....H." and guesses(tab) == ["B2"]
+  tab.click("So B2 lies")
+  expect shown_marks(tab) == "....L." and not is_supposing(tab)
 }

@@ -6,6 +6,7 @@ import widgets/toasts
 import ./lesson
 import ./rules/board { Board }
 import ./rules/catalog { Choice, Scale }
+import ./rules/conclusion { draw_conclusion }
 import ./rules/grid { Tile }
 import ./rules/journal { Journal, read_journal }
 import ./rules/progress
@@ -141,6 +142,11 @@ pub fn suppose() { play((edit next) => next.suppose()) }
 pub fn keep_chalk() { play((edit next) => next.keep_chalk()) }
 
 pub fn rub_out() { play((edit next) => next.rub_out()) }
+
+pub fn conclude() {
+  carving = @wall.carving
+  play((edit next) => draw_conclusion(carving, edit next))
+}
 
 pub fn clear(tiles: [Tile]) {
   play((edit next) => for tile in tiles { next.mark(tile, none) })

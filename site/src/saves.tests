@@ -19,6 +19,7 @@ const damaged_boards: List<Text> = [
   sound_board.replace("]", `],"chalked":[1]`),
   sound_board.replace("]", `],"is_supposing":true,"chalked":[9]`),
   sound_board.replace("]", `],"is_supposing":"yes"`),
+  sound_board.replace("]", `],"is_supposing":true,"chalked":[1],"concluded":[1]`),
 ]
 
 const hours = [3, 4, 5]

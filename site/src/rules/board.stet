@@ -5,13 +5,16 @@ import ./grid { Tile }
 import ./verdict { Verdict }
 
 // `marks` includes the chalk, and `chalked` lists those tiles in the order that they were marked.
+// `concluded` has the places in that list of the marks that came from refuting a guess.
 pub type Board {
   pub readonly marks: List<Verdict?>,
   pub readonly is_supposing: Bool = false,
   pub readonly chalked: List<Tile> = [],
+  pub readonly concluded: List<Size> = [],
 }
   claim every tile in @chalked { tile < @marks.size }
   claim @is_supposing or @chalked.is_empty()
+  claim every at in @concluded { at < @chalked.size }
   // While the player is supposing, no method loses a firm mark, even one that's added later.
   claim every method {
     if (old self).is_supposing { loses_no_firm_mark(old self, self) }
@@ -53,18 +56,22 @@ spec fn has_same_firm_marks(before: Board, after: Board) -> Bool {
 pub spec fn marks_up_to(board: Board, count: Int) -> [Verdict?] {
   require 0 <= count <= board.chalked.size
 
-  range_list(0, board.marks.size)
-    .map(tile => if board.chalked[..count].has(tile) { board.marks[tile] } else { firm(board, tile) })
+  range_list(0, board.marks.size).map(tile => if board.chalked[..count].has(tile) {
+    board.marks[tile]
+  } else {
+    firm(board, tile)
+  })
 }
 
 pub fn Board.marks_by(self, count: Size) -> List<Verdict?> {
   require count <= @chalked.size
   claim result == marks_up_to(self, count)
 
-  List.filled_by(
-    @marks.size,
-    tile => if @chalked[..count].has(tile) { @marks[tile] } else { @firm_mark(tile) },
-  )
+  List.filled_by(@marks.size, tile => if @chalked[..count].has(tile) {
+    @marks[tile]
+  } else {
+    @firm_mark(tile)
+  })
 }
 
 pub fn Board.is_locked(self, tile: Tile) -> Bool { @is_supposing and @firm_mark(tile) is not none }
@@ -86,7 +93,18 @@ pub fn Board.mark(edit self, tile: Tile, mark: Verdict?) {
   // Nothing that's done in chalk disturbs the player's firm marks.
   claim if @is_supposing { has_same_firm_marks(old self, self) }
 
+  // A conclusion lasts until it, or any chalk before it, is changed or cleared.
+  claim every at: Size {
+    @concluded.has(at)
+      == ((old @concluded).has(at)
+        and ((old @marks)[tile] == mark or not (old @chalked)[..at + 1].has(tile)))
+  }
+
   if @is_locked(tile) { return }
+  if @marks[tile] != mark and @chalked.find(tile) is some(changed) {
+    @concluded.retain(at => at < changed)
+  }
+
   @marks[tile] = mark
   if mark is none {
     @chalked.retain(other => other != tile)
@@ -99,6 +117,28 @@ pub fn Board.suppose(edit self) {
   claim @is_supposing and @marks == old @marks and has_same_firm_marks(old self, self)
 
   @is_supposing = true
+}
+
+// Gives a chalk mark the opposite verdict, as a conclusion, and rubs out all later chalk.
+pub fn Board.overturn(edit self, at: Size) {
+  require at < @chalked.size
+  claim @is_supposing and has_same_firm_marks(old self, self)
+  claim @chalked == (old @chalked)[..at + 1]
+  claim @marks == marks_up_to(old self, at + 1)
+    .with_item_at(@chalked[at], (old @marks)[@chalked[at]]?.opposite())
+  claim every other: Size {
+    @concluded.has(other) == (other == at or (other < at and (old @concluded).has(other)))
+  }
+
+  tile = @chalked[at]
+  var marks = @marks_by(at + 1)
+  marks[tile] = @marks[tile]?.opposite()
+  self = Board {
+    marks,
+    is_supposing: true,
+    chalked: copy @chalked[..at + 1],
+    concluded: @concluded.filter(earlier => earlier < at) + [at],
+  }
 }
 
 pub fn Board.keep_chalk(edit self) {

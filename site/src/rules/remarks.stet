@@ -1,6 +1,7 @@
 // What the sphinx says of the player's chalk.
 import ./board { Board }
 import ./carving { Carving }
+import ./conclusion { Conclusion }
 import ./grid { Tile }
 import ./narration { judged, quoted }
 import ./supposition { standing_of }
@@ -13,6 +14,7 @@ pub fn remark_on(carving: Carving, board: Board, at: Size) -> Text? {
   stated = judged(carving, [tile], verdict)
   match try standing_of(carving, board, at) {
     :guess => "It’s a guess that {stated}. No tile forces that."
+    :concluded => "We concluded that {stated}, since the opposite led to a crack."
     :follows(reason) =>
       "It follows that {stated}. {objection(carving, board.marks_by(at), tile, verdict, reason)}"
   }
@@ -35,4 +37,18 @@ fn objection(
   } else {
     "Otherwise {carving.grid.label(reason)}, which says {words}, could be neither honest nor a lie."
   }
+}
+
+// What a cracked wall shows. `cracks` is how many tiles have cracked.
+pub fn lesson_of_cracks(carving: Carving, conclusion: Conclusion?, cracks: Size) -> Text {
+  some(Conclusion { tile, verdict, is_firm, .. }) = conclusion
+    else return "It took no guess to crack the wall, so one of your firm marks must be wrong."
+
+  evidence = if cracks == 1 { "That" } else { "The earliest crack" }
+  proviso = if is_firm { "" } else { ", given the chalk before it" }
+  "{evidence} refutes your guess that {judged(carving, [tile], verdict.opposite())}{proviso}."
+}
+
+pub fn offer_of(carving: Carving, conclusion: Conclusion) -> Text {
+  "So {judged(carving, [conclusion.tile], conclusion.verdict)}"
 }

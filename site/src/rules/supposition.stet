@@ -5,16 +5,17 @@ import ./carving { Carving }
 import ./grid { Tile }
 import ./reason { follows, reason_for }
 
-pub type Standing = guess | follows(reason: Tile)
+pub type Standing = guess | follows(reason: Tile) | concluded
 
-pub spec fn is_guess(carving: Carving, board: Board, at: Int) -> Bool {
-  require 0 <= at < board.chalked.size
+pub spec fn is_guess(carving: Carving, board: Board, at: Size) -> Bool {
+  require at < board.chalked.size
 
   tile = board.chalked[at]
   before = marks_up_to(board, at)
   before[tile] is none
     and board.marks[tile] is some(verdict)
     and not follows(carving, before, tile, verdict)
+    and not board.concluded.has(at)
 }
 
 // Returns none for chalk that adds no mark, which only a save that was edited by hand can have.
@@ -31,7 +32,7 @@ pub fn standing_of(carving: Carving, board: Board, at: Size) -> Standing? {
   verdict = try board.marks[tile]
   if before[tile] is not none { return none }
   if reason_for(carving, before, tile, verdict) is some(reason) { return :follows(reason) }
-  :guess
+  if board.concluded.has(at) { :concluded } else { :guess }
 }
 
 pub fn guessed_tiles(carving: Carving, board: Board) -> List<Tile> {

@@ -14,6 +14,7 @@ fn standings(firm: Str, chalk: Str) -> Text {
     .filled_by(board.chalked.size, at => match standing_of(carving, board, at) {
       some(:guess) => "?"
       some(:follows(reason)) => carving.grid.label(reason)
+      some(:concluded) => "concluded"
       none => "none"
     })
     .join(" ")

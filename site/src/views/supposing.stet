@@ -1,10 +1,13 @@
 // What the sphinx says while the player is supposing.
 import ../chalk
 import ../game
+import ../rules/remarks { lesson_of_cracks, offer_of }
 import ./cracks { Cracks }
 import ./prose { Prose }
 
 pub view Supposing() {
+  carving = game.wall.carving
+
   if game.cracked.is_empty() { <h2>"Let us suppose."</h2> }
   if chalk.remark is some(remark) {
     <p class="remark"><Prose words={remark}/></p>
@@ -13,9 +16,15 @@ pub view Supposing() {
       "Your new marks are only chalk. Guess one tile, and mark what must follow. I will check each mark, and if a tile cracks, I will tell you which guess was wrong."
     </p>
   }
-  <Cracks/>
+  if game.cracked.size > 0 {
+    <Cracks/>
+    <p class="upshot">{lesson_of_cracks(carving, chalk.offer, game.cracked.size)}</p>
+  }
   <footer>
     <button disabled={game.board.chalked.is_empty()} on.click={game.keep_chalk()}>"Keep it"</button>
-    <button class="primary" on.click={game.rub_out()}>"Rub it out"</button>
+    <button class.primary={chalk.offer is none} on.click={game.rub_out()}>"Rub it out"</button>
+    if chalk.offer is some(offer) {
+      <button class="primary offer" on.click={game.conclude()}>{offer_of(carving, offer)}</button>
+    }
   </footer>
 }

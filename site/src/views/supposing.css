@@ -1,0 +1,1 @@
+.upshot { font-weight: 700; }
