@@ -3,6 +3,7 @@ import router
 import storage
 import extra/undo
 import widgets/toasts
+import ./chalk
 import ./lesson
 import ./rules/board { Board }
 import ./rules/catalog { Choice, Scale }
@@ -57,6 +58,7 @@ fn forget_the_past() {
   @history.clear()
   @known_board = @board
   lesson.close()
+  chalk.forget_hint()
 }
 
 // The journal holds every wall, so the change may have been to some other one.
@@ -68,7 +70,10 @@ pub fn open(next: Choice) { router.push("?wall={next.code()}") }
 
 pub fn open_fresh(scale: Scale) { open(:fresh(scale, u32(Random.below(100_000)))) }
 
-pub fn point_at(tile: Tile) { @pointed = tile }
+pub fn point_at(tile: Tile) {
+  @pointed = tile
+  chalk.heed_pointer()
+}
 
 pub fn move_to(tile: Tile) {
   Window.focus("tile-{tile}")
@@ -127,6 +132,7 @@ fn save(take next: Board) {
   @saved.change(it => it.record(played, seen, next, is_won))
   @known_board = next
   lesson.close()
+  chalk.forget_hint()
 
   // If this tab had missed a save, the move was dropped, and the board is the other tab's.
   hear_other_tab()

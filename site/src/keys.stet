@@ -1,5 +1,6 @@
 // The keyboard. One table feeds both the keys and the list of them in the help.
 import widgets/shortcuts
+import ./chalk
 import ./game
 import ./lesson
 
@@ -36,7 +37,7 @@ fn run(shortcut: Shortcut) {
     :honest => if game.pointed is some(tile) { game.toggle(tile, :honest) }
     :lie => if game.pointed is some(tile) { game.toggle(tile, :lie) }
     :clear => if game.pointed is some(tile) { game.mark(tile, none) }
-    :hint => lesson.go_on_by_key()
+    :hint => if game.board.is_supposing { chalk.go_on() } else { lesson.go_on_by_key() }
     :close => lesson.close()
     :suppose => if game.board.is_supposing { game.rub_out() } else { game.suppose() }
     :undo => game.undo_move()

@@ -14,10 +14,11 @@ test "a wall can be solved from the keyboard, whose arrows stop at the edges" {
   expect is_won(tab)
 }
 
-test "H walks through a hint, Escape closes one, and there's none while supposing" {
+test "H walks through a hint, Escape closes one, and while supposing it only chalks a mark" {
   tab = open_tab("/")
   for key in ["h", "h", "h", "h", "escape", "s", "h"] { tab.press(key) }
-  expect shown_marks(tab) == "..L." and tab.count(css(".beats")) == 0
+  expect shown_marks(tab) == "..LH" and tab.count(css(".beats")) == 0
+  expect tab.texts(css(".chalked .label")) == ["B2"]
 }
 
 test "the help lists the keys, which do nothing while it's open" {

@@ -18,7 +18,8 @@ pub live advice: Hint? = @shown.telling.advice
 pub live told: List<Beat> = @shown.telling.told
 pub live is_finished = @shown.telling.is_finished
 
-// The sphinx won't argue from the player's chalk, which is often wrong on purpose.
+// The sphinx won't argue from the player's chalk, which is often wrong on purpose. Her hints for a
+// supposition are in chalk.stet.
 pub live can_help = not game.is_solved and not game.board.is_supposing
 
 // Opens a hint, or tells its next beat, or at the end takes its advice.

@@ -4,6 +4,7 @@ import ./board { Board, marks_up_to }
 import ./carving { Carving }
 import ./grid { Tile }
 import ./reason { follows, reason_for }
+import ./verdict { Verdict }
 
 pub type Standing = guess | follows(reason: Tile) | concluded
 
@@ -49,4 +50,41 @@ pub fn guessed_tiles(carving: Carving, board: Board) -> List<Tile> {
   }
 
   guessed
+}
+
+// A mark for an open tile that follows from those on the wall, for a hint to chalk.
+pub fn next_chalk(carving: Carving, board: Board) -> (Tile, Verdict)? {
+  require board.marks.size == carving.size()
+  claim if result is some((tile, verdict)) { is_open_and_follows(carving, board, tile, verdict) }
+
+  // There's one whenever any follows, and if it can be, it's one that the firm marks don't give.
+  spec firm_marks = marks_up_to(board, 0)
+  claim every tile in 0..board.marks.size {
+    every verdict: Verdict {
+      if is_open_and_follows(carving, board, tile, verdict) {
+        result is some((chosen, mark))
+          and (follows(carving, firm_marks, tile, verdict)
+            or not follows(carving, firm_marks, chosen, mark))
+      }
+    }
+  }
+
+  firm = board.marks_by(0)
+  var given_by_firm: (Tile, Verdict)? = none
+  for tile, mark in board.marks {
+    if mark is not none { continue }
+    for verdict in Verdict.all {
+      if reason_for(carving, board.marks, tile, verdict) is none { continue }
+      if reason_for(carving, firm, tile, verdict) is none { return (tile, verdict) }
+      if given_by_firm is none { given_by_firm = (tile, verdict) }
+    }
+  }
+
+  given_by_firm
+}
+
+spec fn is_open_and_follows(carving: Carving, board: Board, tile: Tile, verdict: Verdict) -> Bool {
+  tile < board.marks.size
+    and board.marks[tile] is none
+    and follows(carving, board.marks, tile, verdict)
 }

@@ -32,3 +32,9 @@ test "a mark that's changed keeps its number, and the later ones are judged afre
   expect standings("", "B1H A1H B1L") == "? ?"
   expect standings("", "A1H A2H A1L") == "? ?"
 }
+
+test "a hint prefers a mark that the firm marks alone don't give" {
+  // B2 lies whatever is marked. But once A2 lies, B2 would be a paradox unless C2 is honest.
+  expect next_chalk(second_hour(), board_of(second_hour(), "", "")) == (4, :lie)
+  expect next_chalk(second_hour(), board_of(second_hour(), "", "A1L B1L A2L")) == (5, :honest)
+}

@@ -1,5 +1,6 @@
 // The buttons under the sphinx.
 import icons { Icon }
+import ../chalk
 import ../game
 import ../lesson
 
@@ -7,8 +8,8 @@ pub view Tools() {
   <div class="tools" class.behind-hint={lesson.advice is not none} role="group" aria-label="Tools">
     <button
       class="primary"
-      disabled={not lesson.can_help or lesson.advice is not none}
-      on.click={lesson.go_on()}
+      disabled={not (lesson.can_help or chalk.can_hint) or lesson.advice is not none}
+      on.click={if game.board.is_supposing { chalk.hint() } else { lesson.go_on() }}
     >
       <Icon name={icons.lightbulb}/>"Hint"
     </button>

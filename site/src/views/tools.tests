@@ -10,7 +10,7 @@ test "chalk is numbered in order, lasts through a reload, and rubs out to leave 
   for label in ["B2", "A1", "B2"] { tab.click(stone(label)) }
   tab.reload()
   expect shown_marks(tab) == "H.LL" and tab.texts(css(".chalk-number")) == ["2", "1"]
-  expect tab.is_disabled("Hint")
+  expect tab.texts(css(".cracked .label")) == ["A1", "A2"] and tab.is_disabled("Hint")
   tab.click("Rub it out")
   expect shown_marks(tab) == "..L." and tab.is_enabled("Hint")
 }
