@@ -42,7 +42,7 @@ task report_unreadable_save {
 }
 
 view Page() {
-  <div class="page dark" on.keydown={keys.press(event)}>
+  <div class="page dark" class.supposing={game.board.is_supposing} on.keydown={keys.press(event)}>
     <Desert hour={@hour} is_dawn={@is_dawn}/>
     <Masthead/>
     <main>
@@ -53,7 +53,7 @@ view Page() {
         <Tools/>
       </aside>
     </main>
-    <toasts.ToastList/>
+    <toasts.ToastList class="notices"/>
     <tooltips.Tooltips/>
   </div>
 }

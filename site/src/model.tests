@@ -2,10 +2,11 @@
 // proofs stop at the rules, and this covers how the page puts them together.
 import random
 import test_tabs { BrowserTab, css, open_tab }
-import ./player { is_won, shown_marks }
+import ./player { guesses, is_won, shown_marks }
 import ./rules/carving { Carving }
 import ./rules/catalog { Choice, Hour }
 import ./rules/samples { marks_of, words_allow }
+import ./rules/slate { Slate, blank_slate }
 
 with test_tabs
 
@@ -15,35 +16,14 @@ type Move =
   | suppose
   | keep
   | rub_out
+  | hint
+  | conclude
   | undo
   | redo
   | start_over
   | other_wall
   | reload
   | shade_in_other_tab(wall: Size, tile: Size)
-
-// Unlike a Board, this keeps the chalk apart from the firm marks.
-type Slate { firm: List<u8>, chalk: List<(Size, u8)> = [], is_supposing: Bool = false }
-
-fn blank_slate(size: Size) -> Slate { Slate { firm: List.filled(size, '.') } }
-
-fn Slate.letters(self) -> Text {
-  var letters = copy @firm
-  for (tile, letter) in @chalk { letters[tile] = letter }
-  letters.utf8_lossy()
-}
-
-fn Slate.with_mark(take self, tile: Size, letter: u8) -> Slate {
-  if not @is_supposing {
-    @firm[tile] = letter
-  } else if @chalk.find_where(it => it.0 == tile) is some(at) {
-    if letter == '.' { @chalk.remove(at) } else { @chalk[at] = (tile, letter) }
-  } else if @firm[tile] == '.' {
-    @chalk.push((tile, letter))
-  }
-
-  self
-}
 
 const solutions: List<Text> = ["HLLH", "HLLHLL"]
 
@@ -75,9 +55,9 @@ fn Model.step_to(edit self, slate: Slate) {
 
 // Another tab shares the slates, and costs this one its Undo only by changing the slate that's
 // shown.
-fn Model.make_in_other_tab(edit self, wall: Size, move: Move) {
+fn Model.make_in_other_tab(edit self, wall: Size, move: Move, carvings: [Carving]) {
   var other = Model { wall, slates: @slates, is_lit: @is_lit }
-  other.make(move)
+  other.make(move, carvings)
   self = if other.slates[@wall] == @slates[@wall] {
     Model { ..self, slates: other.slates, is_lit: other.is_lit }
   } else {
@@ -85,7 +65,7 @@ fn Model.make_in_other_tab(edit self, wall: Size, move: Move) {
   }
 }
 
-fn Model.make(edit self, move: Move) {
+fn Model.make(edit self, move: Move, carvings: [Carving]) {
   if @is_solved() and move is not :start_over | :other_wall | :reload | :shade_in_other_tab(_, _) {
     return
   }
@@ -102,6 +82,8 @@ fn Model.make(edit self, move: Move) {
     :suppose => @step_to(Slate { ..slate, is_supposing: true })
     :keep => if slate.chalk.size > 0 { @step_to(Slate { firm: letters }) }
     :rub_out => @step_to(Slate { firm: slate.firm })
+    :hint => @step_to(slate.hinted(carvings[@wall]))
+    :conclude => @step_to(slate.concluded(carvings[@wall]))
     :start_over => if letters.any(letter => letter != '.') { @step_to(blank_slate(letters.size)) }
     :undo => if @past.pop() is some(earlier) {
       later = @show(earlier)
@@ -113,7 +95,7 @@ fn Model.make(edit self, move: Move) {
     }
     :other_wall => self = Model { wall: 1 - @wall, slates: @slates, is_lit: @is_lit }
     :reload => self = Model { wall: @wall, slates: @slates, is_lit: @is_lit }
-    :shade_in_other_tab(wall, tile) => @make_in_other_tab(wall, :shade(tile))
+    :shade_in_other_tab(wall, tile) => @make_in_other_tab(wall, :shade(tile), carvings)
   }
 }
 
@@ -128,6 +110,8 @@ fn make_on_page(tab: BrowserTab, move: Move, wall: Size) {
     :suppose => press_if_offered(tab, "Suppose")
     :keep => press_if_offered(tab, "Keep it")
     :rub_out => press_if_offered(tab, "Rub it out")
+    :hint => if tab.is_visible("Rub it out") { press_if_offered(tab, "Hint") }
+    :conclude => if tab.count(css(".offer")) > 0 { tab.click(css(".offer")) }
     :undo => press_if_offered(tab, "Undo")
     :redo => press_if_offered(tab, "Redo")
     :start_over => press_if_offered(tab, "Start over")
@@ -156,13 +140,24 @@ fn compare(tab: BrowserTab, model: Model, carving: Carving) {
   for tile, mark in marks {
     label = carving.grid.label(tile)
     if mark is not none and not words_allow(carving, marks, tile) { cracked.push(label) }
-    if slate.chalk.find_where(it => it.0 == tile) is some(at) { chalked += ["{at + 1}", label] }
+    if slate.chalk.find_where(it => it.tile == tile) is some(at) { chalked += ["{at + 1}", label] }
   }
 
   expect tab.texts(css(".cracked .label")) == cracked and tab.count(css(".crack")) == cracked.size
   expect tab.texts(css(".chalk-number, .chalked .label")) == chalked
   expect tab.texts(css("[aria-label*=', cracked:'] .label")) == cracked
   expect tab.texts(css("[aria-label*=', in chalk'] :is(.chalk-number, .label)")) == chalked
+
+  guessed = slate.guesses(carving).map(at => slate.chalk[at].tile).sorted()
+  expect guesses(tab) == guessed.map(tile => carving.grid.label(tile))
+  refuted = slate.refuted(carving).map(at => slate.chalk[at])
+  expect tab.texts(css(".offer")).first() == refuted.map(
+    it => "So {carving.grid.label(it.tile)} {if it.letter == 'H' { "lies" } else { "is honest" }}"
+  )
+  is_stopped = slate.is_supposing and cracked.size > 0
+  expect tab.is_disabled("Hint") == (is_stopped or model.is_solved())
+  expect tab.has_text(css(".speech"), "firm marks must be wrong")
+    == (is_stopped and refuted is none)
 }
 
 // Most of the marks head for the solution, so that walls get won, and Undo and Redo come in runs.
@@ -198,10 +193,48 @@ test "the page agrees with a plain model of marks, chalk, cracks, Undo, saving a
   for _ in 0..100 {
     for move in draw_moves(edit rng, model) {
       make_on_page(tab, move, model.wall)
-      model.make(move)
+      model.make(move, carvings)
       compare(tab, model, carvings[model.wall])
     }
   }
 
   expect model.is_lit.has(true)
+}
+
+// These stay on one wall, mostly in chalk, so that conclusions come to rest on one another.
+fn draw_chalk_moves(edit rng: random.Rng, model: Model) -> List<Move> {
+  if model.is_solved() { return [:start_over] }
+  if not model.slates[model.wall].is_supposing { return [:suppose] }
+  match rng.below(20) {
+    0..=4 => [:click(rng.below(6))]
+    5..=7 => [:shade(rng.below(6))]
+    8..=10 => [:hint]
+    11..=14 => [:conclude]
+    15 => [:undo]
+    16 => [:undo, :undo, :redo]
+    17 => [:reload]
+    18 => [:shade_in_other_tab(1, rng.below(6))]
+    else => [:rub_out]
+  }
+}
+
+test "the page agrees with the model through long suppositions, which make no wrong mark firm" {
+  set_time_limit(120s)
+  carvings = [Hour.first, :second].map(hour => Choice.hour(hour).wall().carving)
+  tab = open_tab("/?wall=hour-2")
+  var rng = random.new(each(0..3)), model = Model { wall: 1 }, has_concluded_in_chalk = false
+  for _ in 0..100 {
+    for move in draw_chalk_moves(edit rng, model) {
+      make_on_page(tab, move, model.wall)
+      model.make(move, carvings)
+      compare(tab, model, carvings[1])
+      expect every tile, letter in model.slates[1].firm {
+        letter == '.' or letter == solutions[1][tile]
+      }
+
+      if model.slates[1].chalk.any(it => it.is_concluded) { has_concluded_in_chalk = true }
+    }
+  }
+
+  expect has_concluded_in_chalk
 }

@@ -67,7 +67,7 @@
 }
 
 /* A guess has a dashed border, and its number is on a square tag with a question mark. */
-.stone.guess::after {
+.stone.guess::before {
   content: "";
   position: absolute;
   inset: 0;
@@ -79,10 +79,11 @@
   z-index: 1;
   width: auto;
   padding-inline: 2px;
-  border-color: var(--lapis);
+  border: 1px solid var(--lapis);
   border-radius: 3px;
   background: #fff;
   color: var(--lapis);
+  line-height: 16px;
 }
 
 .guess .chalk-number::after { content: "?"; }
@@ -134,6 +135,12 @@
   align-self: center;
   margin-bottom: 0.3em;
   text-wrap: balance;
+}
+
+/* The arrows bring a tile out from under the dock, and it stays still under a finger. */
+@media (max-width: 860px) {
+  :global(.supposing) .stone { scroll-margin-bottom: var(--smallest-dock); animation: none; }
+  :global(.supposing) .stone:active { translate: none; }
 }
 
 @media (max-width: 560px) {

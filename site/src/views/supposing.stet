@@ -1,25 +1,42 @@
 // What the sphinx says while the player is supposing.
+import viewport
 import ../chalk
 import ../game
 import ../rules/remarks { lesson_of_cracks, offer_of }
 import ./cracks { Cracks }
 import ./prose { Prose }
 
+live window_width = viewport.width
+
 pub view Supposing() {
+  // On a narrow screen the tools and the bubble cover the foot of the window. This clears the wall
+  // of them once, and never as the player chalks.
+  task bring_wall_into_view {
+    restart on game.choice, @window_width
+
+    if not Window.matches_media("(max-width: 860px)") { return }
+    await next_draw()
+    Window.scroll("html", 0, 0)
+    Window.scroll_into_view("masonry")
+  }
+
   carving = game.wall.carving
 
-  if game.cracked.is_empty() { <h2>"Let us suppose."</h2> }
-  if chalk.remark is some(remark) {
-    <p class="remark"><Prose words={remark}/></p>
-  } else if game.cracked.is_empty() {
-    <p>
-      "Your new marks are only chalk. Guess one tile, and mark what must follow. I will check each mark, and if a tile cracks, I will tell you which guess was wrong."
-    </p>
-  }
-  if game.cracked.size > 0 {
-    <Cracks/>
-    <p class="upshot">{lesson_of_cracks(carving, chalk.offer, game.cracked.size)}</p>
-  }
+  // The key starts new words from their top, if the last ones had to be scrolled.
+  <div class="words" key={chalk.remark else ""}>
+    if game.cracked.is_empty() { <h2>"Let us suppose."</h2> }
+    if chalk.remark is some(remark) {
+      <p class="remark"><Prose words={remark}/></p>
+    } else if game.cracked.is_empty() {
+      <p>
+        "Your new marks are only chalk. Guess one tile, and mark what must follow. I will check each mark, and if a tile cracks, I will tell you which guess was wrong."
+      </p>
+    }
+    if game.cracked.size > 0 {
+      <Cracks/>
+      <p class="upshot">{lesson_of_cracks(carving, chalk.offer, game.cracked.size)}</p>
+    }
+  </div>
   <footer>
     <button disabled={game.board.chalked.is_empty()} on.click={game.keep_chalk()}>"Keep it"</button>
     <button class.primary={chalk.offer is none} on.click={game.rub_out()}>"Rub it out"</button>

@@ -88,6 +88,9 @@ h2 {
     --tile-width: min(170px, (100cqw - 2 * var(--edge) - 28px) / var(--columns) - var(--joint));
     --tile-height: min(var(--tile-width), 50dvh / var(--rows));
   }
+
+  /* The plinth is scrolled clear of the dock if there's room, and the first row is never lost. */
+  .masonry { scroll-margin-block: -22px calc(var(--largest-dock) + 62px); }
 }
 
 @media (max-width: 560px) {

@@ -17,7 +17,7 @@ pub view Temple() {
   >
     if game.is_solved { <WingedSun/> }
     <div class="cornice" class.crowned={game.is_solved}><h2>{game.choice.title()}</h2></div>
-    <div class="masonry">
+    <div id="masonry" class="masonry">
       <span></span>
       for column in 0..grid.columns {
         <span class="line-name" aria-hidden="true">{column_letter(column)}</span>

@@ -1,0 +1,93 @@
+import test_tabs { BrowserTab, css, open_blank_tab }
+import ../player { stone }
+
+with test_tabs
+
+fn open_on_phone(code: Str, width: Int, height: Int) -> BrowserTab {
+  tab = open_blank_tab()
+  tab.add_touch_screen()
+  tab.resize(width, height)
+  tab.visit("/?wall={code}")
+  tab
+}
+
+fn are_buttons_in_view(tab: BrowserTab, width: Int, height: Int) -> Bool {
+  buttons = tab.bounding_boxes(css(".speech button, .tools button"))
+  buttons.size >= 7
+    and buttons.all(
+      it => it.x >= 0.0
+        and it.x + it.width <= F64(width)
+        and it.y >= 0.0
+        and it.y + it.height <= F64(height)
+    )
+}
+
+// The tools are the top of the dock.
+fn is_wall_in_view(tab: BrowserTab) -> Bool {
+  dock = tab.bounding_box(css(".tools")).y
+  tab.bounding_boxes(css(".stone")).all(tile => tile.y >= 0.0 and tile.y + tile.height <= dock)
+}
+
+test "on a phone, the largest wall and her buttons stay in view, and no tile moves" {
+  set_time_limit(120s)
+  tab = open_on_phone("hour-12", 390, 750)
+  tab.tap("Suppose")
+  places = tab.bounding_boxes(css(".stone"))
+  for _ in 0..2 { tab.tap(stone("C2")) }
+  expect tab.texts(css(".speech button")) == ["Keep it", "Rub it out", "So C2 lies"]
+  expect is_wall_in_view(tab) and are_buttons_in_view(tab, 390, 750)
+  expect tab.bounding_boxes(css(".stone")) == places
+
+  tab.tap(stone("C2"))
+  expect tab.name_of(stone("C2")) == "C2, lie, in chalk: E5 and I both lie."
+  expect tab.is_enabled("Hint") and are_buttons_in_view(tab, 390, 750)
+  expect tab.bounding_boxes(css(".stone")) == places
+
+  tab.reload()
+  expect is_wall_in_view(tab) and are_buttons_in_view(tab, 390, 750)
+}
+
+test "in any window, her buttons stay in view and the wall stays still, whatever she says" {
+  set_time_limit(120s)
+  (code, width, height) = each(
+    ("hour-2", 390, 750),
+    ("hour-12", 360, 640),
+    ("hour-12", 320, 568),
+    ("hour-8", 844, 390),
+    ("hour-8", 932, 430),
+    ("hour-2", 870, 520),
+  )
+  tab = open_on_phone(code, width, height)
+  tab.set_reduced_motion(true)
+  tab.tap("Suppose")
+  tab.press("right")
+  places = tab.bounding_boxes(css(".stone"))
+
+  for key in ["f", "h", "h", "h", "h", "t", "h", "h"] {
+    if key == "h" and tab.is_disabled("Hint") { continue }
+    tab.press(key)
+    expect are_buttons_in_view(tab, width, height) and tab.bounding_boxes(css(".stone")) == places
+    expect tab.bounding_box(css(".words")).height >= 38.0
+  }
+}
+
+test "on a small phone, the wall can be brought out from under her buttons, which stay in view" {
+  set_time_limit(120s)
+  tab = open_on_phone("hour-12", 360, 560)
+  tab.tap("Suppose")
+  expect 0.0 <= tab.bounding_box(stone("A1")).y <= 6.0 and not is_wall_in_view(tab)
+  for _ in 0..5 { tab.press("down") }
+  last = tab.bounding_box(stone("A5"))
+  expect last.y + last.height <= tab.bounding_box(css(".tools")).y
+  tab.scroll_by(stone("A5"), 0.0, -1000.0)
+  expect tab.bounding_box(css(".page")).y == 0.0 and are_buttons_in_view(tab, 360, 560)
+}
+
+test "a notice doesn't cover her buttons, Hint or the wall" {
+  set_time_limit(120s)
+  tab = open_on_phone("hour-12", 390, 750)
+  for target in [stone("A1"), stone("A1"), "Suppose", stone("A1"), stone("A1")] { tab.tap(target) }
+  expect tab.is_visible("Chalk only goes on open tiles.")
+  notices = tab.bounding_box(css(".notices"))
+  expect not tab.bounding_boxes(css("main button")).any(button => button.overlaps(notices))
+}
