@@ -30,6 +30,14 @@ test "the help lists the keys, which do nothing while it's open" {
   expect shown_marks(tab) == "...."
 }
 
+test "the help explains guesses, conclusions and hints in chalk" {
+  tab = open_tab("/")
+  tab.click("How to play")
+  for words in ["is a guess", "“So C2 lies”", "Hint chalks one mark", "H takes the conclusion"] {
+    expect tab.has_text(css(".help"), words)
+  }
+}
+
 test "the arrows find their way on a wall that isn't square, and a key redoes a move" {
   tab = open_tab("/?wall=hour-2")
   for key in ["down", "down", "right", "t", "up", "f", "ctrl+z", "ctrl+shift+z"] { tab.press(key) }

@@ -12,7 +12,7 @@ table greeting_at(hour: Hour) -> (Str, Str) {
   :first    => ("Which of my tiles lie?", "I carved this wall, and I can no longer solve it. Mark each true tile honest and shade each false one, until the whole wall agrees with itself. Begin with A2. Could an honest tile say that?")
   :second   => ("A tile can count itself.", "“My row” includes the tile that says it, and so do “the corners” if it stands in one. “My row right of me” does not. No honest tile ever calls itself a liar.")
   :third    => ("Mind the neighbors.", "Neighbors share an edge, never just a corner. Tiles agree when they are all honest, and also when they all lie.")
-  :fourth   => ("When nothing is certain, suppose.", "Press Suppose, chalk a guess, and mark what must follow. If a tile cracks, then the opposite of your guess is right.")
+  :fourth   => ("When nothing is certain, suppose.", "Press Suppose, chalk a guess, and mark what must follow. I will check each mark, and if a tile cracks, I will tell you which guess was wrong.")
   :fifth    => ("A lie tells you something too.", "Once you know that a tile lies, the opposite of what it says is as good as any truth.")
   :sixth    => ("Midnight.", "The tiles that speak of themselves, or of each other, are often the loose stones. Pull on those first.")
   :seventh  => ("Odd and even.", "I was proud of these. They give away nothing until one tile is left. And remember that zero is even.")

@@ -38,6 +38,21 @@ pub view Help(on.close) {
         <shortcuts.Sheet commands={keys.commands}/>
       </section>
     </div>
+    <section>
+      <h3>"Supposing"</h3>
+      <p>
+        "Press Suppose, and your new marks are only chalk. A mark "<b>"follows"</b>
+        " if, given your firm marks and the chalk before it, its opposite would leave that tile, or one that names it, with no way to fit its words. Any other is a "
+        <b>"guess"</b>
+        ", and has a dashed border and a question mark. Point at a chalked tile, and the sphinx tells you which it is, and why."
+      </p>
+      <p>
+        "When a tile cracks, the last guess up to the first crack is refuted, and she offers a conclusion such as “So C2 lies”. That gives the tile the opposite mark, and rubs out the later chalk. If no earlier guess is left, it becomes firm, and so does the chalk before it. Otherwise it stays in chalk, and is no guess until you change or clear it, or any chalk before it. If no guess is refuted, one of your firm marks is wrong."
+      </p>
+      <p>
+        "Hint chalks one mark that follows. While a tile is cracked, Hint is off, and H takes the conclusion. “Keep it” makes all your chalk firm, unchecked, and “Rub it out” removes it. On a phone, these buttons stay in view while you suppose."
+      </p>
+    </section>
     <footer><button class="primary" on.click={on.close()}>"Back to the wall"</button></footer>
   </dialog.Dialog>
 }
