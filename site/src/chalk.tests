@@ -245,3 +245,13 @@ test "hints in chalk can win a wall" {
   for key in ["s", "h", "h", "h", "h"] { tab.press(key) }
   expect is_won(tab) and numbers(tab) == ""
 }
+
+test "clearing chalk that a save lists for an open tile ends the conclusions after it" {
+  tab = open_tab("/?wall=hour-2")
+  board =
+    `{"marks":[null,"lie",null,null,null,null],"is_supposing":true,"chalked":[0,1],"concluded":[1]}`
+  tab.store(:local, "journal", `{"boards":{"hour-2":` + board + `}}`)
+  tab.press_in(stone("A1"), "backspace")
+  tab.reload()
+  expect numbers(tab) == "1 B1" and guesses(tab) == ["B1"]
+}

@@ -2,7 +2,7 @@
 // all be rubbed out together.
 import json { Json }
 import ./grid { Tile }
-import ./verdict { Verdict }
+import ./verdict { Verdict, completes }
 
 // `marks` includes the chalk, and `chalked` lists those tiles in the order that they were marked.
 // `concluded` has the places in that list of the marks that came from refuting a guess.
@@ -19,12 +19,20 @@ pub type Board {
   claim every method {
     if (old self).is_supposing { loses_no_firm_mark(old self, self) }
   }
+  // No move leaves a conclusion standing once its grounds are gone. Making one is for
+  // conclusion.stet to justify.
+  claim every method except [overturn] {
+    every reading: List<Verdict> {
+      if has_sound_conclusions(old self, reading) { has_sound_conclusions(self, reading) }
+    }
+  }
 
 pub Board is Json
 
 pub fn Board.new(size: Size) -> Board {
   claim result.marks.size == size and not result.is_supposing
   claim every mark in result.marks { mark is none }
+  claim result.concluded.is_empty()
 
   Board { marks: List.filled(size, none) }
 }
@@ -41,7 +49,7 @@ spec fn firm(board: Board, tile: Tile) -> Verdict? {
   if board.chalked.has(tile) { none } else { board.marks[tile] }
 }
 
-spec fn loses_no_firm_mark(before: Board, after: Board) -> Bool {
+pub spec fn loses_no_firm_mark(before: Board, after: Board) -> Bool {
   after.marks.size == before.marks.size and every tile in 0..after.marks.size {
     firm(before, tile) is none or firm(after, tile) == firm(before, tile)
   }
@@ -61,6 +69,20 @@ pub spec fn marks_up_to(board: Board, count: Int) -> [Verdict?] {
   } else {
     firm(board, tile)
   })
+}
+
+// Whether the firm marks, and the first `count` in chalk, are right by this reading.
+pub spec fn is_right_up_to(board: Board, count: Int, reading: [Verdict]) -> Bool {
+  require 0 <= count <= board.chalked.size
+
+  completes(reading, marks_up_to(board, count))
+}
+
+// Each concluded mark is right, provided that the marks before it are.
+pub spec fn has_sound_conclusions(board: Board, reading: [Verdict]) -> Bool {
+  every at in board.concluded {
+    if is_right_up_to(board, at, reading) { is_right_up_to(board, at + 1, reading) }
+  }
 }
 
 pub fn Board.marks_by(self, count: Size) -> List<Verdict?> {
@@ -97,12 +119,14 @@ pub fn Board.mark(edit self, tile: Tile, mark: Verdict?) {
   claim every at: Size {
     @concluded.has(at)
       == ((old @concluded).has(at)
-        and ((old @marks)[tile] == mark or not (old @chalked)[..at + 1].has(tile)))
+        and ((mark is not none and (old @marks)[tile] == mark)
+          or not (old @chalked)[..at + 1].has(tile)))
   }
 
   if @is_locked(tile) { return }
-  if @marks[tile] != mark and @chalked.find(tile) is some(changed) {
+  if (mark is none or @marks[tile] != mark) and @chalked.find(tile) is some(changed) {
     @concluded.retain(at => at < changed)
+    proof earlier_chalk_stays(@chalked, tile, changed)
   }
 
   @marks[tile] = mark
@@ -111,6 +135,25 @@ pub fn Board.mark(edit self, tile: Tile, mark: Verdict?) {
   } else if @is_supposing and not @chalked.has(tile) {
     @chalked.push(tile)
   }
+
+  // The conclusions that are left have the same marks up to them as they had.
+  prove every at in @concluded {
+    at < @chalked.size and @chalked[..at + 1] == (old @chalked)[..at + 1]
+  }
+
+  prove every at in @concluded {
+    marks_up_to(self, at) == marks_up_to(old self, at)
+      and marks_up_to(self, at + 1) == marks_up_to(old self, at + 1)
+  }
+}
+
+proof fn earlier_chalk_stays(chalked: [Tile], cleared: Tile, count: Int) {
+  require 0 <= count <= chalked.size and not chalked[..count].has(cleared)
+
+  spec left = chalked.filter(other => other != cleared)
+  claim count <= left.size and left[..count] == chalked[..count]
+
+  if count > 0 { earlier_chalk_stays(chalked[1..], cleared, count - 1) }
 }
 
 pub fn Board.suppose(edit self) {
@@ -128,6 +171,11 @@ pub fn Board.overturn(edit self, at: Size) {
     .with_item_at(@chalked[at], (old @marks)[@chalked[at]]?.opposite())
   claim every other: Size {
     @concluded.has(other) == (other == at or (other < at and (old @concluded).has(other)))
+  }
+
+  // The marks before it stay as they were.
+  claim if not (old @chalked)[..at].has(@chalked[at]) {
+    every count in 0..=at { marks_up_to(self, count) == marks_up_to(old self, count) }
   }
 
   tile = @chalked[at]

@@ -43,7 +43,8 @@ pub fn Slate.reason_at(self, carving: Carving, at: Size) -> Size? {
 
 // The guesses' places in the chalk.
 pub fn Slate.guesses(self, carving: Carving) -> List<Size> {
-  List.filled_by(@chalk.size, at => Size(at))
+  List
+    .filled_by(@chalk.size, at => Size(at))
     .filter(at => not @chalk[at].is_concluded and @reason_at(carving, at) is none)
 }
 

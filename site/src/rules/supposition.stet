@@ -1,6 +1,6 @@
 // How the sphinx follows the player's chalk. She's given a Carving and not a Wall, so she has no
 // solution to give away. A chalk mark is known by `at`, its place in the board's `chalked`.
-import ./board { Board, marks_up_to }
+import ./board { Board, has_sound_conclusions, is_right_up_to, marks_up_to }
 import ./carving { Carving }
 import ./grid { Tile }
 import ./reason { follows, reason_for }
@@ -23,9 +23,14 @@ pub spec fn is_guess(carving: Carving, board: Board, at: Size) -> Bool {
 pub fn standing_of(carving: Carving, board: Board, at: Size) -> Standing? {
   require at < board.chalked.size and board.marks.size == carving.size()
   claim (result == :guess) == is_guess(carving, board, at)
-  claim if result is some(:follows(reason)) {
-    board.marks[board.chalked[at]] is some(verdict)
-      and reason == reason_for(carving, board.marks_by(at), board.chalked[at], verdict)
+
+  // A mark is given a reason just if it has one, from the marks before it.
+  spec earlier = board.marks_by(at)
+  claim if board.marks[board.chalked[at]] is some(mark) and earlier[board.chalked[at]] is none {
+    every speaker: Tile {
+      (result == :follows(speaker))
+        == (reason_for(carving, earlier, board.chalked[at], mark) == speaker)
+    }
   }
 
   tile = board.chalked[at]
@@ -34,6 +39,26 @@ pub fn standing_of(carving: Carving, board: Board, at: Size) -> Standing? {
   if before[tile] is not none { return none }
   if reason_for(carving, before, tile, verdict) is some(reason) { return :follows(reason) }
   if board.concluded.has(at) { :concluded } else { :guess }
+}
+
+// Chalk that isn't a guess is right, if the marks before it are.
+pub proof fn only_guesses_go_wrong(
+  carving: Carving,
+  board: Board,
+  reading: [Verdict],
+  from: Size,
+  to: Size,
+) {
+  require from <= to <= board.chalked.size and board.marks.size == carving.size()
+  claim if carving.agrees_with(reading)
+      and has_sound_conclusions(board, reading)
+      and is_right_up_to(board, from, reading)
+      and (every at in from..to { not is_guess(carving, board, at) }) {
+    is_right_up_to(board, to, reading)
+  }
+
+  if from == to { return }
+  only_guesses_go_wrong(carving, board, reading, from, to - 1)
 }
 
 pub fn guessed_tiles(carving: Carving, board: Board) -> List<Tile> {
@@ -70,17 +95,31 @@ pub fn next_chalk(carving: Carving, board: Board) -> (Tile, Verdict)? {
   }
 
   firm = board.marks_by(0)
-  var given_by_firm: (Tile, Verdict)? = none
-  for tile, mark in board.marks {
-    if mark is not none { continue }
-    for verdict in Verdict.all {
-      if reason_for(carving, board.marks, tile, verdict) is none { continue }
-      if reason_for(carving, firm, tile, verdict) is none { return (tile, verdict) }
-      if given_by_firm is none { given_by_firm = (tile, verdict) }
+  following = all_that_follow(carving, board)
+  following.first_where(((tile, verdict)) => reason_for(carving, firm, tile, verdict) is none)
+    else following.first()
+}
+
+fn all_that_follow(carving: Carving, board: Board) -> List<(Tile, Verdict)> {
+  require board.marks.size == carving.size()
+  claim every (tile, verdict) in result { is_open_and_follows(carving, board, tile, verdict) }
+  claim every tile in 0..board.marks.size {
+    every verdict: Verdict {
+      if is_open_and_follows(carving, board, tile, verdict) { result.has((tile, verdict)) }
     }
   }
 
-  given_by_firm
+  var following = List<(Tile, Verdict)>()
+  for tile, mark in board.marks {
+    if mark is not none { continue }
+    if reason_for(carving, board.marks, tile, :honest) is not none {
+      following.push((tile, :honest))
+    }
+
+    if reason_for(carving, board.marks, tile, :lie) is not none { following.push((tile, :lie)) }
+  }
+
+  following
 }
 
 spec fn is_open_and_follows(carving: Carving, board: Board, tile: Tile, verdict: Verdict) -> Bool {
