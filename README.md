@@ -22,7 +22,7 @@ It's written in Stet, whose pages are experimental, and has been tried only in C
 
 ## Supposing
 
-**Guesses.** The sphinx judges each chalk mark by the firm marks and the chalk numbered before it, afresh after every change. It *follows* if the opposite mark would leave some tile with no way to fit its words, however the open tiles were marked. That tile is its *reason*: the chalked tile itself or one that names it, marked or open, and the first in reading order if there are several. Any other mark is a *guess*, and has a dashed border and a question mark. She speaks of the chalked tile that you point at, or else of the one with the highest number. An ordinary hint's chalk is never called a guess.
+**Guesses.** The sphinx judges each chalk mark by the firm marks and the chalk numbered before it, afresh after every change. It *follows* if the opposite mark would leave some tile with no way to fit its words, however the open tiles were marked. That tile is its *reason*: the chalked tile itself or one that names it, marked or open, and the first in reading order if there are several. Any other mark is a *guess*, unless it's concluded. A guess has a dashed border and a question mark. She speaks of the chalked tile that you point at, or else of the one with the highest number. An ordinary hint's chalk is never called a guess.
 
 **Conclusions.** When a tile is cracked, she finds the first chalk mark by which the wall had a crack. The last guess at or before it is refuted, and she offers a button such as "So C2 lies". That's one move, which gives the tile the opposite mark and rubs out all later chalk.
 
@@ -32,7 +32,7 @@ It's written in Stet, whose pages are experimental, and has been tried only in C
 
 **Hints.** Each press of Hint or H chalks one mark that follows, as one move, and gives its reason, whichever tile you were pointing at. She takes the first in reading order that doesn't follow from the firm marks alone, or else the first that does. If none follows, she says so. While a tile is cracked, Hint is off, and H takes the conclusion if there is one.
 
-**On a phone,** her buttons and Hint stay in view while you suppose, with as much of the wall as they allow. The wall doesn't move as you chalk.
+**On a phone,** her buttons and Hint stay in view while you suppose, with as much of the wall as they allow. The page scrolls once as you begin, and the wall doesn't move as you chalk. In a low window her words get as few as two lines, and scroll.
 
 These must always hold:
 
@@ -44,6 +44,7 @@ These must always hold:
 
 - A double click is two clicks, even on a tile that a hint has settled.
 - Saves are one value, so if two tabs save within a few milliseconds, one's move may be lost.
+- A save's word is taken for which marks were concluded, so one that's edited by hand can mislead her. A tab that's still running an older version of the page turns them back into guesses when it saves.
 - A few fresh temples, such as 18621 and 30659, take some seconds to open. They stay as they are.
 - The order of the hours is fixed, though one may take more steps than the next.
 
@@ -71,7 +72,7 @@ The proofs are about site/src/rules/. They take the checker's meaning for each s
 - A hint about wrong marks cracks just those. An argument cracks just the tile that it breaks, at its last beat.
 - You never see a crack while all your marks are right, except one that a hint's chalk really contradicts. If you've marked every tile and haven't won, some tile is cracked.
 
-**Hints.** Their sentences and the Mark button are only tested, and so is the page's use of the rule for a click.
+**Hints, when you aren't supposing.** Their sentences and the Mark button are only tested, and so is the page's use of the rule for a click.
 
 - There's a hint from every position but the solved one, on every wall, in whatever order you've marked it. Finding it and working out its beats always ends, and never panics unless the stack runs out.
 - If you have wrong marks, the hint lists all of them and no others.
@@ -83,6 +84,15 @@ The proofs are about site/src/rules/. They take the checker's meaning for each s
 
 - Marking a tile leaves every other tile alone.
 - Starting to suppose and marking in chalk never change your firm marks, and rubbing out leaves just those. Keeping the chalk makes it firm, and changes no mark.
+
+**Guesses and conclusions.** These are proved of the rules, which are given a wall's words and marks and never its solution. Her sentences, the buttons, and the page's choice of which mark to speak of are only tested.
+
+- A chalk mark is a guess just if it neither follows nor is concluded, and just those faces are guesses. One that follows is given the first of its reasons, and is right if the marks before it are.
+- She refutes just the last guess at or before the first crack. The conclusion flips it and rubs out later chalk, and ends the supposition just if no earlier guess is left.
+- A conclusion lasts just until it, or chalk before it, is changed or cleared. A new board has none, and after every move each is still right if the marks before it are.
+- So while your firm marks are right, a conclusion makes no wrong mark firm. And if there's a crack but no conclusion, a firm mark really is wrong. That Undo, Redo and other tabs bring back only whole boards is tested.
+- A conclusion never changes a firm mark, right or wrong.
+- A hint in chalk finds a mark for an open tile that follows, whenever there is one, and one that doesn't follow from the firm marks alone if it can.
 
 **Saves and links.** Keeping the journal in the browser, and sharing it between tabs, are only tested.
 
@@ -97,13 +107,14 @@ The proofs are about site/src/rules/. They take the checker's meaning for each s
 - That a hint's words follow its argument. On the twelve hours, 24 daily walls and 45 fresh ones, each beat has to cite marks that are on the wall, and that are enough for what it concludes.
 - That carving a wall always finishes, and that the wall is as hard as was asked.
 - That a code goes on meaning the same wall. A save or a link holds only the code, so a change to the mason, the vocabulary or the search would change what they mean. Tests pin all twelve hours, four days and six fresh walls, both in the rules and on the page, and the first 30 fresh walls of each size in the rules. Their puzzles and solutions are also pinned apart from their words.
+- That a game saved before she followed chalk opens with the same marks and chalk.
 - That a damaged part of a save is dropped without costing any other wall its marks. If none of it can be read, as when it's cut short, the page says so and every wall starts afresh.
-- All that the page draws and does, including highlights, counts, chalk numbers, saving, Undo and the keys. One test plays long games against a plain model, with a second tab joining in. Another follows the keys through hints that end in seven ways.
-- What a screen reader calls a tile, and the layout: that cracks touch no word, that names stay whole, and that at 390 × 750 every hint on the twelfth hour leaves all five rows in view. The layout is measured only in the fonts that the tests' machine has.
+- All that the page draws and does, including highlights, counts, chalk numbers, saving, Undo and the keys. Two tests play long games against a plain model, with a second tab joining in. The model judges chalk by the tiles' English, and the rules are compared with it on larger walls too. Another test follows the keys through hints that end in seven ways.
+- What a screen reader calls a tile, and the layout: that cracks touch no word, that names stay whole, and that at 390 × 750 every hint on the twelfth hour leaves all five rows in view. While you suppose, her buttons stay in view and the wall stays still in six sizes of window. The layout is measured only in the fonts that the tests' machine has.
 
 ## The code
 
-- site/src/rules/ has no state and no views. Start with statement.stet, carving.stet and wall.stet. inference.stet, argument.stet and search.stet do the reasoning, and solvable.stet proves that a hint is always there. mason.stet carves the walls, scene.stet decides what each tile shows, and telling.stet what a click does.
-- site/src/game.stet, lesson.stet and showing.stet have the state, and site/src/views/ draws it.
+- site/src/rules/ has no state and no views. Start with statement.stet, carving.stet and wall.stet. inference.stet, argument.stet and search.stet do the reasoning, and solvable.stet proves that a hint is always there. mason.stet carves the walls, scene.stet decides what each tile shows, and telling.stet what a click does. reason.stet, supposition.stet and conclusion.stet follow the player's chalk, and remarks.stet has her words for it.
+- site/src/game.stet, lesson.stet, chalk.stet and showing.stet have the state, and site/src/views/ draws it.
 
 The page uses Stet's look, icons, dialogs, toasts, tooltips, shortcuts and undo. It leaves widgets/list_keys, which moves along one axis where a wall has two, and widgets/tabs, since the hours are links with addresses of their own and often none is selected.

@@ -191,6 +191,9 @@ test "each hint chalks one mark that follows, as one move, until a tile cracks" 
   }
 
   expect tab.count(css(".cracked")) > 0 and offers(tab) == ["So A1 is honest"]
+  tab.press("h")
+  expect shown_marks(tab) == "H....." and not is_supposing(tab)
+  tab.press("ctrl+z")
   for marks in seen.reversed() {
     tab.click("Undo")
     expect shown_marks(tab) == marks
