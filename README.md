@@ -6,7 +6,7 @@ There are twelve walls, one for each hour of the night, from 2 × 2 to 5 × 5. *
 
 - **Hover** over a tile, or tap it once, to light up the tiles that it speaks of.
 - **Click** for honest, and again for a lie. A tile cracks if your marks contradict it.
-- **Suppose** lets you try marks in chalk, and then keep them or rub them out. The sphinx follows your chalk, and draws the conclusion (see Supposing).
+- **Suppose** lets you try marks in chalk, and then keep them or rub them out. The sphinx follows your chalk, draws the conclusion, and lets you take back a firm mark (see Supposing).
 - **Hint** has the sphinx suppose something, and follow it a step at a time to a contradiction. Once she concludes, a click on that tile takes her advice, as do Enter, Space and the tap that would mark it. If you have wrong marks, she points those out first. While you suppose, she chalks a mark instead.
 - **Keys** act on the tile that you last moved to, by the mouse or the arrows, or else on the one with the focus. After a hint that H opened, they carry on from the tile where they were, unless you've moved to another since. Only the arrows, Undo and Redo repeat when they're held.
 - **Undo** goes back as far as when you opened the wall, or when another tab last changed it. It can't take back a win.
@@ -27,17 +27,25 @@ It's written in Stet, whose pages are experimental, and has been tried only in C
 **Conclusions.** When a tile is cracked, she finds the first chalk mark by which the wall had a crack. The last guess at or before it is refuted, and she offers a button such as "So C2 lies". That's one move, which gives the tile the opposite mark and rubs out all later chalk.
 
 - If no earlier guess is left, that mark and the chalk before it become firm, and supposing ends.
-- Otherwise it stays in chalk, with its number. It's *concluded*, and not a guess, until it or any chalk before it is changed or cleared. That's saved with the marks, and Undo and Redo restore it.
+- Otherwise it stays in chalk, with its number. It's *concluded*, and not a guess, until it or any chalk before it is changed or cleared, or a firm mark is taken back. That's saved with the marks, and Undo and Redo restore it.
 - If no guess is refuted, she says that one of your firm marks must be wrong, and offers no conclusion. That includes a wall that your firm marks had cracked before any chalk.
 
 **Hints.** Each press of Hint or H chalks one mark that follows, as one move, and gives its reason, whichever tile you were pointing at. She takes the first in reading order that doesn't follow from the firm marks alone, or else the first that does. If none follows, she says so. While a tile is cracked, Hint is off, and H takes the conclusion if there is one.
 
-**On a phone,** her buttons and Hint stay in view while you suppose, with as much of the wall as they allow. The page scrolls once as you begin, and the wall doesn't move as you chalk. In a low window her words get as few as two lines, and scroll.
+**Taking back a firm mark.** Chalk only goes on open tiles. If you try to mark a firm one, by a click, a tap, a right click, Enter, Space, T or F, no mark changes, and she offers a button such as "Take back B1". There's only one, for the firm tile that you last tried. It goes when the marks change in any way, when supposing ends, or when you leave the wall or reload.
+
+- The button opens that tile, and you go on supposing. Backspace on a firm tile does the same at once.
+- Your chalk keeps its marks and numbers, and she judges it by the firm marks that are left. Any conclusion in chalk may have rested on the mark that went, so each is a guess again, unless it follows.
+- It's one move, which is saved like any other. Undo brings back the mark and those conclusions, and "Rub it out" doesn't.
+
+**On a phone,** her buttons and Hint stay in view while you suppose, with as much of the wall as they allow. The page scrolls once as you begin, and the wall doesn't move as you chalk or take back a mark. In a low window her words get as few as two lines, and scroll.
 
 These must always hold:
 
 - While your firm marks are right, a conclusion never makes a wrong mark firm. It never changes a mark that's already firm.
 - What she says of your chalk comes from the words and marks on the wall alone, so she never gives away whether a guess is right.
+- Taking back a mark changes no other tile's mark, and no chalk number.
+- While you suppose, no click or tap on a tile ever costs you a firm mark.
 - Links and games that were saved before she followed chalk open with the same marks and chalk.
 
 ## Limits
