@@ -258,3 +258,46 @@ test "clearing chalk that a save lists for an open tile ends the conclusions aft
   tab.reload()
   expect numbers(tab) == "1 B1" and guesses(tab) == ["B1"]
 }
+
+fn erase(tab: BrowserTab, label: Str) {
+  tab.hover(stone(label))
+  tab.press("backspace")
+}
+
+test "Backspace takes back a firm mark, and the chalk is judged by those that are left" {
+  tab = suppose_on("hour-2", "HL", "A2H")
+  expect said_of_chalk(tab).starts_with("It follows that A2 is honest.")
+  erase(tab, "A1")
+  expect shown_marks(tab) == ".L.H.." and guesses(tab) == ["A2"] and numbers(tab) == "1 A2"
+  chalk(tab, "A1H")
+  expect numbers(tab) == "2 A1 1 A2" and guesses(tab) == ["A2"]
+  expect said_of_chalk(tab).starts_with("It follows that A1 is honest.")
+}
+
+test "taking back the mark that cracked the wall turns Hint on" {
+  tab = open_tab("/?wall=hour-2")
+  for target in [stone("B2"), "Suppose"] { tab.click(target) }
+  expect tab.texts(css(".cracked .label")) == ["B2"] and tab.is_disabled("Hint")
+  erase(tab, "B2")
+  expect shown_marks(tab) == "......" and is_supposing(tab)
+  tab.click("Hint")
+  expect shown_marks(tab) == "....L." and numbers(tab) == "1 B2"
+}
+
+// A2 is really honest, and C1 really lies. If "A2 lies" stayed concluded, the next crack would be
+// laid to C1, which would be made firmly honest.
+test "a conclusion doesn't outlast a firm mark that it may have rested on" {
+  tab = suppose_on("hour-2", ".H", "C1L A2H C2H")
+  tab.click("So A2 lies")
+  expect guesses(tab) == ["C1"]
+  erase(tab, "B1")
+  expect shown_marks(tab) == "..LL.." and numbers(tab) == "1 C1 2 A2"
+  expect guesses(tab) == ["C1", "A2"]
+  tab.click("Undo")
+  expect shown_marks(tab) == ".HLL.." and guesses(tab) == ["C1"]
+
+  tab.click("Redo")
+  tab.reload()
+  while tab.is_enabled("Hint") { tab.click("Hint") }
+  expect offers(tab) == ["So A2 is honest"]
+}

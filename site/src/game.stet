@@ -143,6 +143,13 @@ pub fn mark(tile: Tile, verdict: Verdict?) {
   play((edit next) => next.mark(tile, verdict))
 }
 
+pub fn take_back(tile: Tile) { play((edit next) => next.take_back(tile)) }
+
+// Unlike a click, this opens even a tile that's firm under a supposition.
+pub fn erase(tile: Tile) {
+  if @board.is_locked(tile) { take_back(tile) } else { mark(tile, none) }
+}
+
 pub fn suppose() { play((edit next) => next.suppose()) }
 
 pub fn keep_chalk() { play((edit next) => next.keep_chalk()) }

@@ -36,7 +36,7 @@ fn run(shortcut: Shortcut) {
   match shortcut {
     :honest => if game.pointed is some(tile) { game.toggle(tile, :honest) }
     :lie => if game.pointed is some(tile) { game.toggle(tile, :lie) }
-    :clear => if game.pointed is some(tile) { game.mark(tile, none) }
+    :clear => if game.pointed is some(tile) { game.erase(tile) }
     :hint => if game.board.is_supposing { chalk.go_on() } else { lesson.go_on_by_key() }
     :close => lesson.close()
     :suppose => if game.board.is_supposing { game.rub_out() } else { game.suppose() }

@@ -15,8 +15,8 @@ pub type Board {
   claim every tile in @chalked { tile < @marks.size }
   claim @is_supposing or @chalked.is_empty()
   claim every at in @concluded { at < @chalked.size }
-  // While the player is supposing, no method loses a firm mark, even one that's added later.
-  claim every method {
+  // While the player is supposing, no other method loses a firm mark, even one that's added later.
+  claim every method except [take_back] {
     if (old self).is_supposing { loses_no_firm_mark(old self, self) }
   }
   // No move leaves a conclusion standing once its grounds are gone. Making one is for
@@ -154,6 +154,28 @@ proof fn earlier_chalk_stays(chalked: [Tile], cleared: Tile, count: Int) {
   claim count <= left.size and left[..count] == chalked[..count]
 
   if count > 0 { earlier_chalk_stays(chalked[1..], cleared, count - 1) }
+}
+
+// Opens a firm tile, without ending the supposition.
+pub fn Board.take_back(edit self, tile: Tile) {
+  require tile < @marks.size
+
+  // Every other tile keeps its mark, and all chalk keeps its number.
+  claim @marks.size == old @marks.size and @is_supposing == old @is_supposing
+  claim every other in 0..@marks.size { other == tile or @marks[other] == (old @marks)[other] }
+  claim @chalked == old @chalked
+
+  claim if @is_supposing and firm(old self, tile) is not none {
+    @marks[tile] is none and @concluded.is_empty()
+  } else {
+    identical(self, old self)
+  }
+
+  if not @is_locked(tile) { return }
+  @marks[tile] = none
+
+  // Any conclusion may have rested on that mark, and the chalk that led to it is gone.
+  @concluded.clear()
 }
 
 pub fn Board.suppose(edit self) {

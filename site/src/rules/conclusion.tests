@@ -62,3 +62,46 @@ test "however the chalk is changed, she judges it as the model does, and firms u
 
   expect conclusions_in_chalk > 0
 }
+
+test "once the wrong firm marks are taken back, no conclusion makes a wrong mark firm" {
+  set_time_limit(120s)
+  wall = each(Choice.hour(:fifth), Choice.hour(:ninth), Choice.hour(:twelfth)).wall()
+  carving = wall.carving
+  var rng = random.new(1), conclusions_ended = 0
+  for _ in 0..12 {
+    wrong = Size(rng.below(carving.size()))
+    var board = Board(carving.size())
+    var slate = blank_slate(carving.size())
+    letter = if wall.solution[wrong] == :lie { "H" } else { "L" }
+    board.mark(wrong, marks_of(letter)[0])
+    slate = slate.with_mark(wrong, letter[0])
+
+    var is_taken_back = false
+    for _ in 0..30 {
+      board.suppose()
+      slate.is_supposing = true
+      if board.concluded.size > 0 and not is_taken_back {
+        board.take_back(wrong)
+        slate = slate.taken_back(wrong)
+        is_taken_back = true
+        conclusions_ended += 1
+      } else if conclusion_for(carving, board) is some(conclusion) {
+        if conclusion.is_firm and not is_taken_back { break }
+        draw_conclusion(carving, edit board)
+        slate = slate.concluded(carving)
+      } else {
+        (tile, guess) = (Size(rng.below(carving.size())), ["H", "L"][rng.below(2)])
+        if board.marks[tile] is not none { continue }
+        board.mark(tile, marks_of(guess)[0])
+        slate = slate.with_mark(tile, guess[0])
+      }
+
+      compare(carving, board, slate)
+      for tile, mark in board.marks_by(0) {
+        expect not is_taken_back or mark is none or mark == wall.solution[tile]
+      }
+    }
+  }
+
+  expect conclusions_ended > 0
+}

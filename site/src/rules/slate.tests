@@ -30,6 +30,14 @@ pub fn Slate.with_mark(take self, tile: Size, letter: u8) -> Slate {
   self
 }
 
+// Only the firm marks that are left count, so nothing stays concluded.
+pub fn Slate.taken_back(take self, tile: Size) -> Slate {
+  if not @is_supposing or @firm[tile] == '.' { return self }
+  @firm[tile] = '.'
+  for edit it in @chalk { it.is_concluded = false }
+  self
+}
+
 fn Slate.cut_to(self, count: Size) -> Slate { Slate { ..self, chalk: copy @chalk[..count] } }
 
 fn Slate.reason_for(self, carving: Carving, tile: Size, letter: u8) -> Size? {
