@@ -301,3 +301,81 @@ test "a conclusion doesn't outlast a firm mark that it may have rested on" {
   while tab.is_enabled("Hint") { tab.click("Hint") }
   expect offers(tab) == ["So A2 is honest"]
 }
+
+fn take_backs(tab: BrowserTab) -> List<Text> { tab.texts(css(".take-back")) }
+
+test "a click on a firm tile has her offer to take it back, which leaves the chalk" {
+  tab = suppose_on("hour-2", ".H", "A1H C2H A2H")
+  expect tab.is_visible(blame) and take_backs(tab).is_empty()
+  tab.click(stone("B1"))
+  expect tab.name_of(stone("B1")).starts_with("B1, honest:")
+  tab.click("Take back B1")
+  expect shown_marks(tab) == "H..H.H" and numbers(tab) == "1 A1 3 A2 2 C2"
+  expect guesses(tab) == ["A1", "C2"] and tab.texts(css(".cracked .label")) == ["A2"]
+  expect offers(tab) == ["So C2 lies"] and take_backs(tab).is_empty()
+}
+
+test "taking back is one move, which is saved, and which rubbing out doesn't undo" {
+  tab = suppose_on("hour-2", ".H", "A1H C2H A2H")
+  for target in [stone("B1"), "Take back B1", "Undo"] { tab.click(target) }
+  expect tab.name_of(stone("B1")).starts_with("B1, honest:") and guesses(tab).is_empty()
+  expect take_backs(tab).is_empty() and offers(tab).is_empty()
+  tab.click("Redo")
+  tab.reload()
+  expect shown_marks(tab) == "H..H.H" and numbers(tab) == "1 A1 3 A2 2 C2"
+  tab.click("Rub it out")
+  expect shown_marks(tab) == "......"
+}
+
+test "she offers to take back only the firm tile that was last tried, and shows no notice" {
+  tab = open_tab("/?wall=hour-2")
+  enter_marks(tab, ".HL")
+  tab.click("Suppose")
+  for key in ["t", "f"] { tab.press_in(stone("B1"), key) }
+  tab.right_click(stone("B1"))
+  expect shown_marks(tab) == ".HL..." and take_backs(tab) == ["Take back B1"]
+  expect not tab.screen().contains("Chalk only goes on open tiles")
+  tab.click(stone("C1"))
+  expect take_backs(tab) == ["Take back C1"]
+  chalk(tab, "A1H")
+  expect shown_marks(tab) == "HHL..." and numbers(tab) == "1 A1" and take_backs(tab).is_empty()
+}
+
+test "each way of marking a firm tile only brings the offer, however often it's tried" {
+  (label, way) = (each("B1", "C1"), each("click", "right click", "enter", "space", "t", "f"))
+  tab = suppose_on("hour-2", ".HL", "A1H")
+  for _ in 0..3 {
+    match way {
+      "click" => tab.click(stone(label))
+      "right click" => tab.right_click(stone(label))
+      else => tab.press_in(stone(label), way)
+    }
+
+    expect shown_marks(tab) == "HHL..." and numbers(tab) == "1 A1"
+    expect take_backs(tab) == ["Take back {label}"]
+  }
+
+  tab.click("Undo")
+  expect shown_marks(tab) == ".HL..."
+}
+
+test "the offer outlasts what changes no mark" {
+  tab = suppose_on("hour-5", "HLH", "B2H")
+  for target in [stone("A1"), "Hint"] { tab.click(target) }
+  expect said_of_chalk(tab) == dead_end
+  erase(tab, "C3")
+  tab.press("ctrl+shift+z")
+  open_tab("/?wall=hour-2").click(stone("A1"))
+  expect shown_marks(tab) == "HLH.H...." and take_backs(tab) == ["Take back A1"]
+}
+
+test "the offer is left behind with its wall, even for a smaller one that's in chalk too" {
+  tab = suppose_on("hour-1", "H", "B1L")
+  tab.click("Hour 12")
+  for target in [stone("E5"), "Suppose", stone("E5")] { tab.click(target) }
+  expect take_backs(tab) == ["Take back E5"]
+  tab.click("Hour 1")
+  expect is_supposing(tab) and take_backs(tab).is_empty()
+  tab.back()
+  expect tab.count(css(".stone")) == 25 and is_supposing(tab) and take_backs(tab).is_empty()
+}

@@ -2,7 +2,6 @@
 import router
 import storage
 import extra/undo
-import widgets/toasts
 import ./chalk
 import ./lesson
 import ./rules/board { Board }
@@ -42,6 +41,9 @@ var known_board = @board
 // The tile that the pointer or the keyboard is on.
 pub var pointed: Tile? = none
 
+// The firm tile that the player last tried to chalk, which the sphinx offers to take back.
+pub var tried: Tile? = none
+
 // The keys can scroll the wall under a resting mouse, which then enters tiles without meaning to.
 var is_mouse_resting = false
 
@@ -57,6 +59,7 @@ task arrive {
 fn forget_the_past() {
   @history.clear()
   @known_board = @board
+  @tried = none
   lesson.close()
   chalk.forget_hint()
 }
@@ -131,6 +134,7 @@ fn save(take next: Board) {
   if is_won { next.keep_chalk() }
   @saved.change(it => it.record(played, seen, next, is_won))
   @known_board = next
+  if next != seen { @tried = none }
   lesson.close()
   chalk.forget_hint()
 
@@ -139,7 +143,7 @@ fn save(take next: Board) {
 }
 
 pub fn mark(tile: Tile, verdict: Verdict?) {
-  if @board.is_locked(tile) { toasts.show("Chalk only goes on open tiles.") }
+  if @board.is_locked(tile) { @tried = tile }
   play((edit next) => next.mark(tile, verdict))
 }
 

@@ -1,7 +1,7 @@
 // Long games on two walls, in which the page has to agree with a plain model after every move. The
 // proofs stop at the rules, and this covers how the page puts them together.
 import random
-import test_tabs { BrowserTab, css, open_tab }
+import test_tabs { BrowserTab, css, open_tab, role }
 import ./player { guesses, is_won, shown_marks }
 import ./rules/carving { Carving }
 import ./rules/catalog { Choice, Hour }
@@ -13,6 +13,8 @@ with test_tabs
 type Move =
   | click(Size)
   | shade(Size)
+  | erase(Size)
+  | take_back
   | suppose
   | keep
   | rub_out
@@ -33,6 +35,7 @@ type Model {
   is_lit: List<Bool> = [false, false],
   past: List<Slate> = [],
   future: List<Slate> = [],
+  tried: Size? = none,
 }
 
 fn Model.is_solved(self) -> Bool { @slates[@wall].letters() == solutions[@wall] }
@@ -43,6 +46,7 @@ fn Model.show(edit self, take slate: Slate) -> Slate {
     @is_lit[@wall] = true
   }
 
+  @tried = none
   replace(edit @slates[@wall], slate)
 }
 
@@ -72,6 +76,10 @@ fn Model.make(edit self, move: Move, carvings: [Carving]) {
 
   slate = copy @slates[@wall]
   letters = slate.letters().into_bytes()
+  if move is :click(tile) | :shade(tile) and slate.is_supposing and slate.firm[tile] != '.' {
+    @tried = tile
+  }
+
   match move {
     :click(tile) => @step_to(slate.with_mark(tile, match letters[tile] {
       '.' => 'H'
@@ -79,6 +87,8 @@ fn Model.make(edit self, move: Move, carvings: [Carving]) {
       else => '.'
     }))
     :shade(tile) => @step_to(slate.with_mark(tile, if letters[tile] == 'L' { '.' } else { 'L' }))
+    :erase(tile) => @step_to(slate.taken_back(tile).with_mark(tile, '.'))
+    :take_back => if @tried is some(tile) { @step_to(slate.taken_back(tile)) }
     :suppose => @step_to(Slate { ..slate, is_supposing: true })
     :keep => if slate.chalk.size > 0 { @step_to(Slate { firm: letters }) }
     :rub_out => @step_to(Slate { firm: slate.firm })
@@ -99,7 +109,9 @@ fn Model.make(edit self, move: Move, carvings: [Carving]) {
   }
 }
 
-fn press_if_offered(tab: BrowserTab, button: Str) {
+// A button goes by its role, since its tooltip may be showing the same word.
+fn press_if_offered(tab: BrowserTab, name: Str) {
+  button = role(:button, name)
   if tab.is_visible(button) and tab.is_enabled(button) { tab.click(button) }
 }
 
@@ -107,6 +119,11 @@ fn make_on_page(tab: BrowserTab, move: Move, wall: Size) {
   match move {
     :click(tile) => tab.click(css("#tile-{tile}"))
     :shade(tile) => tab.right_click(css("#tile-{tile}"))
+    :erase(tile) => {
+      tab.hover(css("#tile-{tile}"))
+      tab.press("backspace")
+    }
+    :take_back => if tab.count(css(".take-back")) > 0 { tab.click(css(".take-back")) }
     :suppose => press_if_offered(tab, "Suppose")
     :keep => press_if_offered(tab, "Keep it")
     :rub_out => press_if_offered(tab, "Rub it out")
@@ -130,8 +147,8 @@ fn compare(tab: BrowserTab, model: Model, carving: Carving) {
   expect shown_marks(tab) == slate.letters()
   expect is_won(tab) == model.is_solved()
   expect tab.is_visible("Rub it out") == slate.is_supposing
-  expect tab.is_enabled("Undo") == (model.past.size > 0 and not model.is_solved())
-  expect tab.is_enabled("Redo") == (model.future.size > 0 and not model.is_solved())
+  expect tab.is_enabled(role(:button, "Undo")) == (model.past.size > 0 and not model.is_solved())
+  expect tab.is_enabled(role(:button, "Redo")) == (model.future.size > 0 and not model.is_solved())
   expect tab.texts(css("nav .solved"))
     == [0, 1].filter(wall => model.is_lit[wall]).map(wall => "{wall + 1}")
 
@@ -154,6 +171,8 @@ fn compare(tab: BrowserTab, model: Model, carving: Carving) {
   expect tab.texts(css(".offer")).first() == refuted.map(
     it => "So {carving.grid.label(it.tile)} {if it.letter == 'H' { "lies" } else { "is honest" }}"
   )
+  expect tab.texts(css(".take-back")).join(", ")
+    == (model.tried.map(tile => "Take back {carving.grid.label(tile)}") else "")
   is_stopped = slate.is_supposing and cracked.size > 0
   expect tab.is_disabled("Hint") == (is_stopped or model.is_solved())
   expect tab.has_text(css(".speech"), "firm marks must be wrong")
@@ -237,4 +256,39 @@ test "the page agrees with the model through long suppositions, which make no wr
   }
 
   expect has_concluded_in_chalk
+}
+
+// These keep some firm marks, right or wrong, under a supposition, and often try them.
+fn draw_firm_moves(edit rng: random.Rng, model: Model) -> List<Move> {
+  if model.is_solved() { return [:start_over] }
+  if not model.slates[model.wall].is_supposing {
+    return [:click(rng.below(6)), :shade(rng.below(6)), :suppose]
+  }
+
+  match rng.below(20) {
+    0..=2 => [:take_back]
+    3 | 4 => [:erase(rng.below(6))]
+    5 => [:keep]
+    6 => [:shade_in_other_tab(0, rng.below(4))]
+    7 => [:other_wall, :other_wall]
+    8..=10 => [:click(rng.below(6))]
+    else => draw_chalk_moves(edit rng, model)
+  }
+}
+
+test "the page agrees with the model as firm marks are tried and taken back" {
+  set_time_limit(120s)
+  carvings = [Hour.first, :second].map(hour => Choice.hour(hour).wall().carving)
+  tab = open_tab("/?wall=hour-2")
+  var rng = random.new(each(0..3)), model = Model { wall: 1 }, has_taken_back = false
+  for _ in 0..100 {
+    for move in draw_firm_moves(edit rng, model) {
+      if move == :take_back and model.tried is not none { has_taken_back = true }
+      make_on_page(tab, move, model.wall)
+      model.make(move, carvings)
+      compare(tab, model, carvings[model.wall])
+    }
+  }
+
+  expect has_taken_back
 }

@@ -43,5 +43,10 @@ pub view Supposing() {
     if chalk.offer is some(offer) {
       <button class="primary offer" on.click={game.conclude()}>{offer_of(carving, offer)}</button>
     }
+    if game.tried is some(tile) {
+      <button class="take-back" on.click={game.take_back(tile)}>
+        "Take back {carving.grid.label(tile)}"
+      </button>
+    }
   </footer>
 }

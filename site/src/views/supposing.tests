@@ -86,8 +86,16 @@ test "on a small phone, the wall can be brought out from under her buttons, whic
 test "a notice doesn't cover her buttons, Hint or the wall" {
   set_time_limit(120s)
   tab = open_on_phone("hour-12", 390, 750)
-  for target in [stone("A1"), stone("A1"), "Suppose", stone("A1"), stone("A1")] { tab.tap(target) }
-  expect tab.is_visible("Chalk only goes on open tiles.")
+  for target in [stone("A1"), stone("A1"), "Suppose"] { tab.tap(target) }
+
+  // A broken link opens the first hour that isn't solved.
+  saved = tab.stored(:local, "journal") else ""
+  solved = List.filled_by(11, it => `"hour-` + "{it + 1}" + `"`).join(",")
+  tab.store(:local, "journal", saved.replace(`"solved":[]`, `"solved":[` + solved + "]"))
+  tab.visit("/?wall=nowhere")
+  for _ in 0..2 { tab.tap(stone("A1")) }
+  expect tab.is_visible("That link names no wall, so here is another.")
+  expect tab.is_visible("Take back A1") and tab.count(css(".stone")) == 25
   notices = tab.bounding_box(css(".notices"))
   expect not tab.bounding_boxes(css("main button")).any(button => button.overlaps(notices))
 }

@@ -15,12 +15,12 @@ test "chalk is numbered in order, lasts through a reload, and rubs out to leave 
   expect shown_marks(tab) == "..L." and tab.is_enabled("Hint")
 }
 
-test "chalk can't change a firm mark, and the page says why" {
+test "chalk can't change a firm mark, and she offers to take it back" {
   tab = open_tab("/")
   enter_marks(tab, "H...")
   tab.click("Suppose")
   tab.click(stone("A1"))
-  expect shown_marks(tab) == "H..." and tab.is_visible("Chalk only goes on open tiles.")
+  expect shown_marks(tab) == "H..." and tab.is_visible("Take back A1")
 }
 
 test "chalk that's kept becomes firm" {
