@@ -37,16 +37,16 @@ pub view Supposing() {
       <p class="upshot">{lesson_of_cracks(carving, chalk.offer, game.cracked.size)}</p>
     }
   </div>
-  <footer>
-    <button disabled={game.board.chalked.is_empty()} on.click={game.keep_chalk()}>"Keep it"</button>
-    <button class.primary={chalk.offer is none} on.click={game.rub_out()}>"Rub it out"</button>
-    if chalk.offer is some(offer) {
-      <button class="primary offer" on.click={game.conclude()}>{offer_of(carving, offer)}</button>
-    }
+  <footer class.crowded={game.tried is not none}>
     if game.tried is some(tile) {
       <button class="take-back" on.click={game.take_back(tile)}>
         "Take back {carving.grid.label(tile)}"
       </button>
+    }
+    <button disabled={game.board.chalked.is_empty()} on.click={game.keep_chalk()}>"Keep it"</button>
+    <button class.primary={chalk.offer is none} on.click={game.rub_out()}>"Rub it out"</button>
+    if chalk.offer is some(offer) {
+      <button class="primary offer" on.click={game.conclude()}>{offer_of(carving, offer)}</button>
     }
   </footer>
 }

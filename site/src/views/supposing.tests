@@ -71,6 +71,52 @@ test "in any window, her buttons stay in view and the wall stays still, whatever
   }
 }
 
+test "on a phone, a mark is taken back with the largest wall and every button in view" {
+  set_time_limit(120s)
+  tab = open_on_phone("hour-12", 390, 750)
+  for target in [stone("E5"), stone("E5"), "Suppose", stone("C2"), stone("C2")] { tab.tap(target) }
+  (places, words) = (tab.bounding_boxes(css(".stone")), tab.bounding_box(css(".words")))
+  tab.tap(stone("E5"))
+  expect not tab.is_visible("Take back E5") and tab.bounding_boxes(css(".stone")) == places
+
+  for _ in 0..2 {
+    tab.tap(stone("E5"))
+    expect tab.name_of(stone("E5")).starts_with("E5, honest:")
+    expect tab.texts(css(".speech button"))
+      == ["Take back E5", "Keep it", "Rub it out", "So C2 lies"]
+    expect is_wall_in_view(tab) and are_buttons_in_view(tab, 390, 750)
+    expect tab.bounding_boxes(css(".stone")) == places and tab.bounding_box(css(".words")) == words
+  }
+
+  tab.tap("Take back E5")
+  expect tab.name_of(stone("E5")).starts_with("E5, open:")
+  expect tab.name_of(stone("C2")).starts_with("C2, honest, in chalk")
+  expect tab.bounding_boxes(css(".stone")) == places
+}
+
+test "in any window, the offer to take back fits beside her longest conclusion, and moves no tile" {
+  set_time_limit(120s)
+  (width, height) = each((320, 568), (360, 640), (844, 390), (932, 430), (870, 520), (1280, 800))
+  tab = open_on_phone("hour-2", width, height)
+  tab.set_reduced_motion(true)
+  for key in ["right", "right", "right", "f", "left", "left", "s", "t", "down", "f", "up"] {
+    tab.press(key)
+  }
+
+  for key in ["right", "right"] { tab.press(key) }
+  places = tab.bounding_boxes(css(".stone"))
+  tab.press("t")
+  expect tab.texts(css(".take-back, .offer")) == ["Take back C1", "So A2 is honest"]
+  expect are_buttons_in_view(tab, width, height) and tab.bounding_boxes(css(".stone")) == places
+  expect not tab.overflows_horizontally(css(".speech footer"))
+  expect tab.bounding_boxes(css(".speech button")).all(button => button.height <= 44.0)
+  expect tab.bounding_box(css(".words")).height >= 38.0
+
+  tab.tap("Take back C1")
+  expect tab.name_of(stone("C1")).starts_with("C1, open:")
+  expect tab.bounding_boxes(css(".stone")) == places
+}
+
 test "on a small phone, the wall can be brought out from under her buttons, which stay in view" {
   set_time_limit(120s)
   tab = open_on_phone("hour-12", 360, 560)
