@@ -38,6 +38,14 @@ test "the help explains guesses, conclusions and hints in chalk" {
   }
 }
 
+test "the help explains taking back a firm mark" {
+  tab = open_tab("/")
+  tab.click("How to play")
+  for words in ["“Take back B1”", "Backspace does the same", "may be a guess again"] {
+    expect tab.has_text(css(".help"), words)
+  }
+}
+
 test "the arrows find their way on a wall that isn't square, and a key redoes a move" {
   tab = open_tab("/?wall=hour-2")
   for key in ["down", "down", "right", "t", "up", "f", "ctrl+z", "ctrl+shift+z"] { tab.press(key) }

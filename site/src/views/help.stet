@@ -50,6 +50,9 @@ pub view Help(on.close) {
         "When a tile cracks, the last guess up to the first crack is refuted, and she offers a conclusion such as “So C2 lies”. That gives the tile the opposite mark, and rubs out the later chalk. If no earlier guess is left, it becomes firm, and so does the chalk before it. Otherwise it stays in chalk, and is no guess until you change or clear it, or any chalk before it. If no guess is refuted, one of your firm marks is wrong."
       </p>
       <p>
+        "Chalk only goes on open tiles. Click a firm one, and she offers a button such as “Take back B1”, which opens it. Backspace does the same at once. Your chalk stays, and she judges it by the firm marks that are left, so a conclusion in chalk may be a guess again."
+      </p>
+      <p>
         "Hint chalks one mark that follows. While a tile is cracked, Hint is off, and H takes the conclusion. “Keep it” makes all your chalk firm, unchecked, and “Rub it out” removes it. On a phone, these buttons stay in view while you suppose."
       </p>
     </section>
