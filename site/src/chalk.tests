@@ -369,6 +369,22 @@ test "the offer outlasts what changes no mark" {
   expect shown_marks(tab) == "HLH.H...." and take_backs(tab) == ["Take back A1"]
 }
 
+test "the offer goes with a change of marks, the supposition or a reload, and doesn't come back" {
+  way = each("Hint", "Undo", "Keep it", "Rub it out", "Start over", "other tab", "reload")
+  tab = suppose_on("hour-2", "H", "C1L")
+  tab.click(stone("A1"))
+  expect take_backs(tab) == ["Take back A1"]
+  match way {
+    "other tab" => open_tab("/?wall=hour-2").click(stone("A2"))
+    "reload" => tab.reload()
+    else => tab.click(way)
+  }
+
+  expect take_backs(tab).is_empty()
+  tab.press(if way == "Undo" { "ctrl+shift+z" } else { "ctrl+z" })
+  expect is_supposing(tab) and take_backs(tab).is_empty()
+}
+
 test "the offer is left behind with its wall, even for a smaller one that's in chalk too" {
   tab = suppose_on("hour-1", "H", "B1L")
   tab.click("Hour 12")
