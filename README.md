@@ -50,7 +50,7 @@ These must always hold:
 
 ## Limits
 
-- A double click is two clicks, even on a tile that a hint has settled.
+- A double click is two clicks, even on a tile that a hint has settled. On a narrow screen her buttons share a row, so a second tap on "Take back" lands on the one that takes its place.
 - Saves are one value, so if two tabs save within a few milliseconds, one's move may be lost.
 - A save's word is taken for which marks were concluded, so one that's edited by hand can mislead her. A tab that's still running an older version of the page turns them back into guesses when it saves.
 - A few fresh temples, such as 18621 and 30659, take some seconds to open. They stay as they are.
@@ -92,12 +92,14 @@ The proofs are about site/src/rules/. They take the checker's meaning for each s
 
 - Marking a tile leaves every other tile alone.
 - Starting to suppose and marking in chalk never change your firm marks, and rubbing out leaves just those. Keeping the chalk makes it firm, and changes no mark.
+- Taking back opens a firm tile while you suppose, and otherwise does nothing. It leaves every other tile's mark, the order of the chalk and the supposition as they were.
+- No other move loses a firm mark while you suppose. That a click or a tap on a tile only ever marks, and never takes back, is tested.
 
 **Guesses and conclusions.** These are proved of the rules, which are given a wall's words and marks and never its solution. Her sentences, the buttons, and the page's choice of which mark to speak of are only tested.
 
 - A chalk mark is a guess just if it neither follows nor is concluded, and just those faces are guesses. One that follows is given the first of its reasons, and is right if the marks before it are.
 - She refutes just the last guess at or before the first crack. The conclusion flips it and rubs out later chalk, and ends the supposition just if no earlier guess is left.
-- A conclusion lasts just until it, or chalk before it, is changed or cleared. A new board has none, and after every move each is still right if the marks before it are.
+- A conclusion lasts just until it, or chalk before it, is changed or cleared, or a firm mark is taken back. A new board has none, and after every move each is still right if the marks before it are.
 - So while your firm marks are right, a conclusion makes no wrong mark firm. And if there's a crack but no conclusion, a firm mark really is wrong. That Undo, Redo and other tabs bring back only whole boards is tested.
 - A conclusion never changes a firm mark, right or wrong.
 - A hint in chalk finds a mark for an open tile that follows, whenever there is one, and one that doesn't follow from the firm marks alone if it can.
@@ -117,8 +119,8 @@ The proofs are about site/src/rules/. They take the checker's meaning for each s
 - That a code goes on meaning the same wall. A save or a link holds only the code, so a change to the mason, the vocabulary or the search would change what they mean. Tests pin all twelve hours, four days and six fresh walls, both in the rules and on the page, and the first 30 fresh walls of each size in the rules. Their puzzles and solutions are also pinned apart from their words.
 - That a game saved before she followed chalk opens with the same marks and chalk.
 - That a damaged part of a save is dropped without costing any other wall its marks. If none of it can be read, as when it's cut short, the page says so and every wall starts afresh.
-- All that the page draws and does, including highlights, counts, chalk numbers, saving, Undo and the keys. Two tests play long games against a plain model, with a second tab joining in. The model judges chalk by the tiles' English, and the rules are compared with it on larger walls too. Another test follows the keys through hints that end in seven ways.
-- What a screen reader calls a tile, and the layout: that cracks touch no word, that names stay whole, and that at 390 × 750 every hint on the twelfth hour leaves all five rows in view. While you suppose, her buttons stay in view and the wall stays still in six sizes of window. The layout is measured only in the fonts that the tests' machine has.
+- All that the page draws and does, including highlights, counts, chalk numbers, saving, Undo, the keys and when she offers to take back a mark. Three tests play long games against a plain model, with a second tab joining in. The model judges chalk by the tiles' English, and the rules are compared with it on larger walls too. Another test follows the keys through hints that end in seven ways.
+- What a screen reader calls a tile, and the layout: that cracks touch no word, that names stay whole, and that at 390 × 750 every hint on the twelfth hour leaves all five rows in view. While you suppose, her buttons stay in view and the wall stays still in six sizes of window, and so they do when a mark is taken back. The layout is measured only in the fonts that the tests' machine has.
 
 ## The code
 
