@@ -93,7 +93,7 @@ The proofs are about site/src/rules/. They take the checker's meaning for each s
 - Marking a tile leaves every other tile alone.
 - Starting to suppose and marking in chalk never change your firm marks, and rubbing out leaves just those. Keeping the chalk makes it firm, and changes no mark.
 - Taking back opens a firm tile while you suppose, and otherwise does nothing. It leaves every other tile's mark, the order of the chalk and the supposition as they were.
-- No other move loses a firm mark while you suppose. That a click or a tap on a tile only ever marks, and never takes back, is tested.
+- While you suppose, it's the only move that loses a firm mark, apart from Undo, Redo and Start over, which replace the whole board. That a click or a tap on a tile only ever marks, and never takes back, is tested.
 
 **Guesses and conclusions.** These are proved of the rules, which are given a wall's words and marks and never its solution. Her sentences, the buttons, and the page's choice of which mark to speak of are only tested.
 
