@@ -66,55 +66,55 @@ The brief says that a tile speaks of "other tiles", but also has one speak of "i
 
 ### Proved
 
-The proofs are about site/src/rules/. They take the checker's meaning for each statement as given, and stop where the page calls the rules or draws their answers.
+The proofs cover the rules, in site/src/rules/, and not the page that uses them. These are only tested: the drawing, the sphinx's sentences, which move each click, tap or key makes, and that a tile's English means what the checker takes it to mean.
 
 **Walls**
 
 - In a wall's solution, a tile is shaded exactly when its statement is false, and no other shading has that property. So no wall has a paradox or a second reading. Each carving is checked as it's made, and discarded if it fails.
-- Every tile names at least one other. Its words, and the tiles that the checker counts for it, are made from the same statement. What the words mean is only tested.
+- Every tile names at least one other. Its words, and the tiles that the checker counts for it, are made from the same statement.
 - You win with a finished wall that agrees with itself, and with nothing else.
 
-**Cracks.** These are proved of the faces that the view is given. Drawing a face is only tested.
+**Cracks**
 
 - With no hint open, a tile is cracked just if it's marked, and no way of marking the open tiles would make its statement fit that mark. Then it, or a tile that it names, has a wrong mark. A wrong mark may crack nothing yet.
-- A hint about wrong marks cracks just those. An argument cracks just the tile that it breaks, at its last beat.
+- A hint about wrong marks cracks just those. Any other hint cracks just the tile that it contradicts, and only once it gets there.
 - You never see a crack while all your marks are right, except one that a hint's chalk really contradicts. If you've marked every tile and haven't won, some tile is cracked.
 
-**Hints, when you aren't supposing.** Their sentences and the Mark button are only tested, and so is the page's use of the rule for a click.
+**Hints, when you aren't supposing**
 
-- There's a hint from every position but the solved one, on every wall, in whatever order you've marked it. Finding it and working out its beats always ends, and never panics unless the stack runs out.
+- There's a hint from every position but the solved one, on every wall, in whatever order you've marked it. Working it out always ends, and can't crash unless the stack runs out.
 - If you have wrong marks, the hint lists all of them and no others.
 - Otherwise it argues about an open tile, and concludes the right mark. It takes at most four steps between its supposition and its contradiction.
-- Each step chalks open tiles, with marks that its tile's statement forces, given what the wall shows by then. The last beat's tile is contradicted by what the wall shows. A hint's chalk never hides a mark of yours.
+- Each step chalks only marks that one tile's statement forces, given what the wall shows by then. At the end, the wall really does contradict a tile. A hint's chalk never hides a mark of yours.
 - A click on the tile that a finished hint argues about gives it the right mark, and never the one that was just refuted. Any other click gives the mark that it would with no hint open.
 
-**Marks and chalk.** These are proved of each move on a board. Undo, Start over and the controls that make the moves are only tested.
+**Marks and chalk.** Undo, Redo and Start over are only tested. It's also only tested that your chalk is numbered in the order that you made it, and that it all turns firm if it wins the wall.
 
 - Marking a tile leaves every other tile alone.
 - Starting to suppose and marking in chalk never change your firm marks, and rubbing out leaves just those. Keeping the chalk makes it firm, and changes no mark.
-- Taking back opens a firm tile while you suppose, and otherwise does nothing. It leaves every other tile's mark, the order of the chalk and the supposition as they were.
-- While you suppose, it's the only move that loses a firm mark, apart from Undo, Redo and Start over, which replace the whole board. That a click or a tap on a tile only ever marks, and never takes back, is tested.
+- Taking back opens a firm tile while you suppose, and otherwise does nothing. You go on supposing, and no other tile's mark or chalk number changes.
+- While you suppose, only taking back can lose you a firm mark, apart from Undo, Redo and Start over. That a click or a tap on a tile never takes one back is only tested.
 
-**Guesses and conclusions.** These are proved of the rules, which are given a wall's words and marks and never its solution. Her sentences, the buttons, and the page's choice of which mark to speak of are only tested.
+**Guesses and conclusions.** She works these out from the wall's words and marks, and never from its solution.
 
-- A chalk mark is a guess just if it neither follows nor is concluded, and just those faces are guesses. One that follows is given the first of its reasons, and is right if the marks before it are.
+- A chalk mark is a guess just if it neither follows nor is concluded. One that follows is given the first of its reasons, and is right if the marks before it are.
 - She refutes just the last guess at or before the first crack. The conclusion flips it and rubs out later chalk, and ends the supposition just if no earlier guess is left.
-- A conclusion lasts just until it, or chalk before it, is changed or cleared, or a firm mark is taken back. A new board has none, and after every move each is still right if the marks before it are.
-- So while your firm marks are right, a conclusion makes no wrong mark firm. And if there's a crack but no conclusion, a firm mark really is wrong. That Undo, Redo and other tabs bring back only whole boards is tested.
+- A conclusion in chalk lasts just until it, or chalk before it, is changed or cleared, or a firm mark is taken back. While it lasts, it's right if the marks before it are.
+- So while your firm marks are right, a conclusion makes no wrong mark firm. And if there's a crack but no conclusion, a firm mark really is wrong. Both rest on her earlier conclusions. Those that come back from Undo, Redo, a save or another tab aren't checked again, and that they come back unchanged is only tested.
 - A conclusion never changes a firm mark, right or wrong.
-- A hint in chalk finds a mark for an open tile that follows, whenever there is one, and one that doesn't follow from the firm marks alone if it can.
+- If a mark follows for any open tile, a hint in chalk finds one. It prefers one that doesn't follow from the firm marks alone.
 
-**Saves and links.** Keeping the journal in the browser, and sharing it between tabs, are only tested.
+**Saves and links.** Keeping the save in the browser, and sharing it between tabs, are only tested.
 
-- Recording a move in the journal stores its board, unless the journal has a different one from what the player saw. Then the move is dropped, so a tab that's out of date erases nothing.
-- Recording leaves every other wall's board, and whether that's solved, as it was. A solved wall stays solved.
-- A save that isn't damaged reads back as the journal that was written.
-- A wall's code reads back as the same hour, day or fresh wall, so no two share a code.
+- A move goes into the save, unless the save has other marks for that wall than the ones you saw. Then the move is dropped, so a tab that's out of date erases nothing. That doesn't cover two tabs that save at the same moment (see Limits).
+- Saving one wall changes nothing of any other. A wall that you've solved still counts as solved if you start it over.
+- A save that isn't damaged reads back just as it was written.
+- The code in a wall's link reads back as the same hour, day or fresh wall, and no two share a code.
 
 ### Only tested
 
 - That the English names exactly the tiles that the checker uses, and means what it checks. A reader in the tests, which shares no code with the rules, parses every kind of sentence from every place on every size of wall. It tries every pair of named tiles in one sentence, and samples the pairs in the rest.
-- That a hint's words follow its argument. On the twelve hours, 24 daily walls and 45 fresh ones, each beat has to cite marks that are on the wall, and that are enough for what it concludes.
+- That a hint's words follow its argument. On the twelve hours, 24 daily walls and 45 fresh ones, each step has to cite marks that are on the wall, and that are enough for what it concludes.
 - That carving a wall always finishes, and that the wall is as hard as was asked.
 - That a code goes on meaning the same wall. A save or a link holds only the code, so a change to the mason, the vocabulary or the search would change what they mean. Tests pin all twelve hours, four days and six fresh walls, both in the rules and on the page, and the first 30 fresh walls of each size in the rules. Their puzzles and solutions are also pinned apart from their words.
 - That a game saved before she followed chalk opens with the same marks and chalk.
