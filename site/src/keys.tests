@@ -265,3 +265,44 @@ test "a held key acts once, unless it's an arrow, Undo or Redo" {
   hold(held, parts[parts.size - 1], 1)
   expect held.screen() == pressed.screen()
 }
+
+test "Enter and Space click the tile that the mouse is on, unless a button has the focus" {
+  tab = open_tab("/?wall=hour-2")
+  tab.click(stone("A1"))
+  tab.hover(stone("C2"))
+  tab.press("enter")
+  expect shown_marks(tab) == "H....H"
+  tab.press("space")
+  expect shown_marks(tab) == "H....L"
+  tab.focus("Undo")
+  tab.hover(stone("B1"))
+  tab.press(each("enter", "space"))
+  expect shown_marks(tab) == "H....H"
+}
+
+test "Enter and Space try the firm tile that the mouse is on, and leave the chalk alone" {
+  tab = open_tab("/?wall=hour-2")
+  for target in [stone("B1"), "Suppose", stone("A1")] { tab.click(target) }
+  tab.hover(stone("B1"))
+  tab.press(each("enter", "space"))
+  expect shown_marks(tab) == "HH...." and tab.texts(css(".chalked .label")) == ["A1"]
+  expect tab.is_visible("Take back B1")
+}
+
+test "Enter and Space need no focus, and a button that's off or gone doesn't keep them" {
+  tab = open_tab("/?wall=hour-2")
+  for button in ["Suppose", "Rub it out"][..each(0..=2)] { tab.click(button) }
+  tab.hover(stone("C2"))
+  tab.press(each("enter", "space"))
+  expect shown_marks(tab) == ".....H"
+}
+
+test "Enter follows a link that has the focus, and marks no tile" {
+  tab = open_tab("/?wall=hour-2")
+  tab.focus("Hour 1")
+  tab.hover(stone("A1"))
+  tab.press("enter")
+  expect shown_marks(tab) == "...."
+  tab.back()
+  expect shown_marks(tab) == "......"
+}
