@@ -306,3 +306,72 @@ test "Enter follows a link that has the focus, and marks no tile" {
   tab.back()
   expect shown_marks(tab) == "......"
 }
+
+// Where the player is on a wall of five by five, and how they've marked it.
+type Player { marks: List<u8> = List.filled(25, '.'), lit: Int? = none, focused: Int? = none }
+
+// Moves about in one of the ways that change no mark.
+fn Player.roam(edit self, edit rng: random.Rng, tab: BrowserTab) {
+  tile = rng.below(25)
+  match rng.below(7) {
+    0..=2 => {
+      tab.hover(css("#tile-{tile}"))
+      @lit = tile
+    }
+    3 => {
+      arrow = ["left", "right", "up", "down"][rng.below(4)]
+      tab.press(arrow)
+      @lit = (@lit else @focused).map(from => tile_after(arrow, from)) else 0
+      @focused = @lit
+    }
+    4 => if @focused != tile {
+      tab.focus(css("#tile-{tile}"))
+      @lit = tile
+      @focused = tile
+    }
+    5 => {
+      for target in [css("#tile-{tile}"), css("h1")] { tab.hover(target) }
+      @lit = none
+    }
+    else => {
+      tab.hover(css("#tile-{tile}"))
+      tab.click(css("h1"))
+      @lit = none
+      @focused = none
+    }
+  }
+}
+
+fn Player.mark_by(edit self, key: Str) {
+  @lit = @lit else @focused
+  tile = @lit else return
+  @marks[tile] = match (key, @marks[tile]) {
+    ("t", 'H') | ("f", 'L') | ("backspace", _) => '.'
+    ("t", _) => 'H'
+    ("f", _) => 'L'
+    (_, '.') => 'H'
+    (_, 'H') => 'L'
+    else => '.'
+  }
+}
+
+test "every key that marks a tile marks the one last moved to, or else the one with the focus" {
+  set_time_limit(120s)
+  tab = open_tab("/?wall=hour-12")
+  (seed, is_supposing) = each((0, false), (1, true))
+  if is_supposing { tab.click("Suppose") }
+
+  // A browser clicks a button on Enter or Space, whatever is held with them.
+  keys = ["t", "f", "backspace", "enter", "space", "shift+enter", "ctrl+space"]
+  var rng = random.new(seed), player = Player {}
+  for turn in 0..28 {
+    for _ in 0..rng.below(3) { player.roam(edit rng, tab) }
+    expect tab.texts(css(".speaking .label")).first()
+      == player.lit.map(tile => tab.texts(css(".stone .label"))[tile])
+
+    key = keys[turn % keys.size]
+    tab.press(key)
+    player.mark_by(key)
+    expect shown_marks(tab) == player.marks.utf8_lossy()
+  }
+}
