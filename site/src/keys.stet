@@ -23,13 +23,22 @@ pub fn press(key: KeyEvent) {
   game.rest_mouse()
   if @listener.press(key, @commands) is some(shortcut) {
     if shortcut.repeats or not key.repeat { run(shortcut) }
+  } else if key.key is "Enter" | " " and game.pointed is some(tile) and not is_control_focused() {
+    // The browser would click the tile with the focus, which may be another.
+    key.prevent_default()
+    if not key.repeat { game.click(tile) }
   } else if key.key == "Enter" and key.repeat {
-    // The browser would click the tile or the button again.
+    // The browser would click the button again.
     key.prevent_default()
   } else if direction_of(key.key) is some((across, down)) and not (key.alt or key.meta) {
     key.prevent_default()
     move(across, down)
   }
+}
+
+// A link or a button keeps Enter and Space for itself, unless it's a tile or is turned off.
+fn is_control_focused() -> Bool {
+  Window.find("a, button:not(.stone, :disabled)", "id").any(((_, has_focus)) => has_focus)
 }
 
 fn run(shortcut: Shortcut) {

@@ -33,7 +33,7 @@ pub view Help(on.close) {
       <section>
         <h3>"Marking"</h3>
         <p>
-          "Click once for honest, and again for a lie. A right click marks a lie at once. When a hint has settled a tile, a click on it takes the advice. The arrow keys move from tile to tile."
+          "Click once for honest, and again for a lie. A right click marks a lie at once. When a hint has settled a tile, a click on it takes the advice. The arrow keys move from tile to tile, and Enter or Space clicks the one that you’re on."
         </p>
         <shortcuts.Sheet commands={keys.commands}/>
       </section>
