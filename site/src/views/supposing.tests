@@ -1,5 +1,5 @@
-import test_tabs { BrowserTab, css, open_blank_tab }
-import ../player { stone }
+import test_tabs { BrowserTab, css, open_blank_tab, wait }
+import ../player { shown_marks, stone }
 
 with test_tabs
 
@@ -144,4 +144,43 @@ test "a notice doesn't cover her buttons, Hint or the wall" {
   expect tab.is_visible("Take back A1") and tab.count(css(".stone")) == 25
   notices = tab.bounding_box(css(".notices"))
   expect not tab.bounding_boxes(css("main button")).any(button => button.overlaps(notices))
+}
+
+// Gives open tiles these marks in turn, written as in "B1H A1L". A tile's first tap only reads it.
+fn mark_by_touch(tab: BrowserTab, marks: Str) {
+  for word in marks.words() {
+    for _ in 0..if word[2] == 'H' { 2 } else { 3 } { tab.tap(stone(word[..2])) }
+  }
+}
+
+// Taps a button this far down its height, after a pause that makes it no double tap.
+fn tap_at(tab: BrowserTab, button: Str, depth: F64) {
+  wait(1s)
+  box = tab.bounding_box(button)
+  tab.finger_down(button, box.width / 2.0, box.height * depth)
+  tab.finger_up()
+}
+
+test "on a tablet held sideways, one tap presses her button after a tile has been read" {
+  set_time_limit(120s)
+  (button, marks, chalked) = each(("So C2 lies", "H....L", "A1 C2"), ("Rub it out", "......", ""))
+  tab = open_on_phone("hour-2", 1024, each(660, 600))
+  tab.tap("Suppose")
+  mark_by_touch(tab, "A1H C2H A2H")
+  tab.tap(stone("A1"))
+  tap_at(tab, button, 0.5)
+  expect shown_marks(tab) == marks and tab.texts(css(".chalked .label")).join(" ") == chalked
+  expect tab.is_visible("Keep it") == (chalked != "")
+}
+
+test "on a tablet held sideways, one tap takes back a mark" {
+  set_time_limit(120s)
+  tab = open_on_phone("hour-9", 1024, 700)
+  mark_by_touch(tab, "A1H C2H D3H B4H C4H D4H C3L")
+  tab.tap("Suppose")
+  mark_by_touch(tab, "C1H A2H B1H")
+  for _ in 0..2 { tab.tap(stone("C3")) }
+  expect shown_marks(tab) == "HHH.H.H...LH.HHH"
+  tap_at(tab, "Take back C3", 0.5)
+  expect shown_marks(tab) == "HHH.H.H....H.HHH"
 }
