@@ -1,4 +1,5 @@
-import test_tabs { BrowserTab, css, open_blank_tab, wait }
+import random
+import test_tabs { BrowserTab, css, open_blank_tab, role, wait }
 import ../player { shown_marks, stone }
 
 with test_tabs
@@ -183,4 +184,56 @@ test "on a tablet held sideways, one tap takes back a mark" {
   expect shown_marks(tab) == "HHH.H.H...LH.HHH"
   tap_at(tab, "Take back C3", 0.5)
   expect shown_marks(tab) == "HHH.H.H....H.HHH"
+}
+
+fn click_at(tab: BrowserTab, button: Str, depth: F64) {
+  wait(1s)
+  box = tab.bounding_box(button)
+  tab.point_at(button, box.width / 2.0, box.height * depth)
+  tab.pointer_down()
+  tab.pointer_up()
+}
+
+fn marks_and_words(tab: BrowserTab) -> Text {
+  "{shown_marks(tab)} {tab.texts(css(".speech")).join(" ")}"
+}
+
+fn reverse_press(tab: BrowserTab, button: Str) {
+  tab.press(if button == "Undo" { "ctrl+shift+z" } else { "ctrl+z" })
+}
+
+// In both positions, she has more to say of some tiles than of others.
+test "in any window and after any tile, a tap or a click does just what Enter on that button does" {
+  set_time_limit(120s)
+  (code, firm, chalked, buttons) = each(
+    ("hour-2", "C1L", "A1H C2H A2H", "Take back C1,Keep it,Rub it out,So C2 lies,Undo"),
+    ("hour-1", "B1L A2L B2L", "", "Suppose,Undo,Start over"),
+  )
+  tab = open_on_phone(code, 1024, 768)
+  tab.set_reduced_motion(true)
+  mark_by_touch(tab, firm)
+  if chalked != "" { tab.tap("Suppose") }
+  mark_by_touch(tab, chalked)
+
+  var rng = random.new(1)
+  labels = "{firm} {chalked}".words().list().map(word => word[..2])
+  for name in buttons.split(',') {
+    button = role(:button, name)
+    if name == "Take back C1" { tab.press_in(stone("C1"), "t") }
+    tab.press_in(button, "enter")
+    pressed = marks_and_words(tab)
+    reverse_press(tab, name)
+
+    for turn in 0..4 {
+      tab.resize(rng.between(320, 1400), rng.between(390, 750))
+      if name == "Take back C1" { tab.press_in(stone("C1"), "t") }
+      tab.focus(stone(labels[rng.below(labels.size)]))
+
+      // A press at a button's edge misses if it moves at all.
+      depth = if turn % 2 == 0 { 0.05 } else { 0.95 }
+      if turn < 2 { tap_at(tab, button, depth) } else { click_at(tab, button, depth) }
+      expect marks_and_words(tab) == pressed
+      reverse_press(tab, name)
+    }
+  }
 }
