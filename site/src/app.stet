@@ -1,6 +1,7 @@
 import site
 import widgets/toasts
 import widgets/tooltips
+import ./focus
 import ./game
 import ./keys
 import ./lesson
@@ -42,7 +43,13 @@ task report_unreadable_save {
 }
 
 view Page() {
-  <div class="page dark" class.supposing={game.board.is_supposing} on.keydown={keys.press(event)}>
+  <div
+    class="page dark"
+    class.supposing={game.board.is_supposing}
+    on.keydown={keys.press(event)}
+    on.mousedown={if event.button == 0 { focus.begin_press() }}
+    on.mouseup={focus.end_press()}
+  >
     <Desert hour={@hour} is_dawn={@is_dawn}/>
     <Masthead/>
     <main>

@@ -1,6 +1,7 @@
 // The keyboard. One table feeds both the keys and the list of them in the help.
 import widgets/shortcuts
 import ./chalk
+import ./focus
 import ./game
 import ./lesson
 
@@ -21,6 +22,9 @@ var listener = shortcuts.Listener()
 
 pub fn press(key: KeyEvent) {
   game.rest_mouse()
+
+  // The page never hears the end of some presses, such as one that drags a link.
+  focus.end_press()
   if @listener.press(key, @commands) is some(shortcut) {
     if shortcut.repeats or not key.repeat { run(shortcut) }
   } else if key.key is "Enter" | " " and game.pointed is some(tile) and not is_control_focused() {
@@ -37,9 +41,7 @@ pub fn press(key: KeyEvent) {
 }
 
 // A link or a button keeps Enter and Space for itself, unless it's a tile or is turned off.
-fn is_control_focused() -> Bool {
-  Window.find("a, button:not(.stone, :disabled)", "id").any(((_, has_focus)) => has_focus)
-}
+fn is_control_focused() -> Bool { focus.is_on("a, button:not(.stone, :disabled)") }
 
 fn run(shortcut: Shortcut) {
   match shortcut {

@@ -1,7 +1,7 @@
 // One tile of the wall.
 import icons { Icon }
+import ../focus
 import ../game
-import ../lesson
 import ../rules/carving { Inscription }
 import ../rules/grid { Tile }
 import ../rules/scene { Face }
@@ -35,11 +35,6 @@ pub view Stone(tile: Tile, inscription: Inscription, face: Face) {
     @is_first_tap = false
   }
 
-  fn take_focus() {
-    game.point_at(tile)
-    lesson.keep_place()
-  }
-
   speaker = showing.speaker
   is_named = speaker is some(other) and game.wall.carving.inscriptions[other].named.has(tile)
   label = game.wall.carving.grid.label(tile)
@@ -62,8 +57,8 @@ pub view Stone(tile: Tile, inscription: Inscription, face: Face) {
     on.pointermove={if not event.touch { game.move_mouse(tile) }}
     on.pointerleave={if not event.touch { game.leave_by_mouse(tile) }}
     on.keydown={if game.pointed is none { game.point_at(tile) }}
-    on.focus={take_focus()}
-    on.blur={game.leave(tile)}
+    on.focus={focus.enter(tile)}
+    on.blur={focus.leave_if_gone()}
     on.pointerdown={@is_first_tap = event.touch and game.pointed != tile}
     on.pointercancel={@is_first_tap = false}
     on.click={press()}
