@@ -375,3 +375,39 @@ test "every key that marks a tile marks the one last moved to, or else the one w
     expect shown_marks(tab) == player.marks.utf8_lossy()
   }
 }
+
+// Chromium tells the element with the focus that it has lost it and got it back, though it keeps it
+// throughout. `hide` and `show` leave that out.
+fn visit_other_tab(tab: BrowserTab) {
+  focused = css(".stone:focus")
+  if tab.count(focused) > 0 { tab.fire_event(focused, "blur") }
+  tab.hide()
+  tab.show()
+  if tab.count(focused) > 0 { tab.fire_event(focused, "focus") }
+}
+
+test "after a visit to another tab, the keys are still on the tile of the mouse or the arrows" {
+  tab = open_tab("/?wall=hour-2")
+  tab.click(stone("A1"))
+  tab.hover(stone("C2"))
+  visit_other_tab(tab)
+  expect tab.texts(css(".speaking .label")) == ["C2"]
+  tab.press("f")
+  expect shown_marks(tab) == "H....L"
+  tab.press("left")
+  visit_other_tab(tab)
+  tab.press("f")
+  expect shown_marks(tab) == "H...LL"
+}
+
+test "the keys that lead to another tab or window light no tile" {
+  tab = open_tab("/?wall=hour-2")
+  tab.click(stone("A1"))
+  tab.hover(css("h1"))
+  key = each("ctrl", "alt", "meta", "shift")
+  tab.key_down(key)
+  tab.key_up(key)
+  expect tab.count(css(".speaking")) == 0
+  tab.press("f")
+  expect shown_marks(tab) == "L....." and tab.texts(css(".speaking .label")) == ["A1"]
+}
