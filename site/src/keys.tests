@@ -226,6 +226,7 @@ test "whatever happens in a hint, and however it ends, the keys carry on from th
 
     tab.press("h")
     for _ in 0..rng.below(4) { tile = wander(edit rng, tab, tile) }
+    visit_other_tab(tab)
     end_hint(tab, ending)
     expect tab.is_focused(css("#tile-{tile}"))
     tile = follow_arrow(edit rng, tab, tile)
@@ -355,6 +356,14 @@ fn Player.mark_by(edit self, key: Str) {
   }
 }
 
+// Goes away and comes back, perhaps by keys that the page hears. Nothing that it shows may change.
+fn switch_tabs(edit rng: random.Rng, tab: BrowserTab) {
+  shown = tab.screen()
+  if rng.below(2) == 0 { tab.press(["ctrl+2", "alt+2"][rng.below(2)]) }
+  visit_other_tab(tab)
+  expect tab.screen() == shown
+}
+
 test "every key that marks a tile marks the one last moved to, or else the one with the focus" {
   set_time_limit(120s)
   tab = open_tab("/?wall=hour-12")
@@ -366,6 +375,7 @@ test "every key that marks a tile marks the one last moved to, or else the one w
   var rng = random.new(seed), player = Player {}
   for turn in 0..28 {
     for _ in 0..rng.below(3) { player.roam(edit rng, tab) }
+    if rng.below(2) == 0 { switch_tabs(edit rng, tab) }
     expect tab.texts(css(".speaking .label")).first()
       == player.lit.map(tile => tab.texts(css(".stone .label"))[tile])
 
