@@ -8,7 +8,7 @@ There are twelve walls, one for each hour of the night, from 2 × 2 to 5 × 5. *
 - **Click** for honest, and again for a lie. A tile cracks if your marks contradict it.
 - **Suppose** lets you try marks in chalk, and then keep them or rub them out. The sphinx follows your chalk, draws the conclusion, and lets you take back a firm mark (see Supposing).
 - **Hint** has the sphinx suppose something, and follow it a step at a time to a contradiction. Once she concludes, a click on that tile takes her advice, as do Enter, Space and the tap that would mark it. If you have wrong marks, she points those out first. While you suppose, she chalks a mark instead.
-- **Keys** act on the tile that you last moved to, by the mouse or the arrows, or else on the one with the focus. Enter and Space click that tile, unless a link or some other button has the focus. After a hint that H opened, they carry on from the tile where they were, unless you've moved to another since. Only the arrows, Undo and Redo repeat when they're held.
+- **Keys** act on the tile that you last moved to, by the mouse or the arrows, or else on the one with the focus. Enter and Space click that tile, unless a link or some other button has the focus. After a hint that H opened, they carry on from the tile where they were, unless you've moved to another since. Going to another tab or window and back changes neither that tile nor which one is lit. Only the arrows, Undo and Redo repeat when they're held.
 - **A tap or a click** presses the button that it began on, in any size of window. Her words about the tile that you're leaving stay until it's over, so they can't move the button.
 - **Undo** goes back as far as when you opened the wall, or when another tab last changed it. It can't take back a win.
 - **Start over** doesn't ask first, since Undo brings the marks back.

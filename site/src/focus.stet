@@ -14,7 +14,9 @@ pub fn is_on(selector: Str) -> Bool {
   Window.find(selector, "id").any(((_, has_focus)) => has_focus)
 }
 
+// A tile hears that it has the focus again when the window comes back, which is no move.
 pub fn enter(tile: Tile) {
+  if @holder == tile { return }
   @holder = tile
   game.point_at(tile)
   lesson.keep_place()
@@ -25,6 +27,13 @@ pub fn leave_if_gone() {
     @holder = none
     game.leave(tile)
   }
+}
+
+// Returns the tile that a key acts on. That's the lit one, or else the one with the focus, which
+// this lights.
+pub fn aim() -> Tile? {
+  if game.pointed is none and @holder is some(tile) { game.point_at(tile) }
+  game.pointed
 }
 
 // A tap moves the focus after its pointer events, so these two go by the mouse events that follow.

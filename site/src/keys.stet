@@ -27,7 +27,7 @@ pub fn press(key: KeyEvent) {
   focus.end_press()
   if @listener.press(key, @commands) is some(shortcut) {
     if shortcut.repeats or not key.repeat { run(shortcut) }
-  } else if key.key is "Enter" | " " and game.pointed is some(tile) and not is_control_focused() {
+  } else if key.key is "Enter" | " " and not is_control_focused() and focus.aim() is some(tile) {
     // The browser would click the tile with the focus, which may be another.
     key.prevent_default()
     if not key.repeat { game.click(tile) }
@@ -44,10 +44,11 @@ pub fn press(key: KeyEvent) {
 fn is_control_focused() -> Bool { focus.is_on("a, button:not(.stone, :disabled)") }
 
 fn run(shortcut: Shortcut) {
+  aimed = focus.aim()
   match shortcut {
-    :honest => if game.pointed is some(tile) { game.toggle(tile, :honest) }
-    :lie => if game.pointed is some(tile) { game.toggle(tile, :lie) }
-    :clear => if game.pointed is some(tile) { game.erase(tile) }
+    :honest => if aimed is some(tile) { game.toggle(tile, :honest) }
+    :lie => if aimed is some(tile) { game.toggle(tile, :lie) }
+    :clear => if aimed is some(tile) { game.erase(tile) }
     :hint => if game.board.is_supposing { chalk.go_on() } else { lesson.go_on_by_key() }
     :close => lesson.close()
     :suppose => if game.board.is_supposing { game.rub_out() } else { game.suppose() }
@@ -65,7 +66,7 @@ table direction_of(key: Str) -> (Int, Int)? {
 }
 
 fn move(across: Int, down: Int) {
-  next = if (game.pointed else lesson.place) is some(tile) {
+  next = if (focus.aim() else lesson.place) is some(tile) {
     game.wall.carving.grid.step(tile, across, down)
   } else {
     0

@@ -56,7 +56,6 @@ pub view Stone(tile: Tile, inscription: Inscription, face: Face) {
     on.pointerenter={if not event.touch { game.enter_by_mouse(tile) }}
     on.pointermove={if not event.touch { game.move_mouse(tile) }}
     on.pointerleave={if not event.touch { game.leave_by_mouse(tile) }}
-    on.keydown={if game.pointed is none { game.point_at(tile) }}
     on.focus={focus.enter(tile)}
     on.blur={focus.leave_if_gone()}
     on.pointerdown={@is_first_tap = event.touch and game.pointed != tile}
