@@ -1,4 +1,4 @@
-import test_tabs { css, open_tab }
+import test_tabs { css, open_tab, role }
 import ./player { enter_marks, is_won, shown_marks, stone }
 
 with test_tabs
@@ -93,6 +93,25 @@ test "a solved wall can be played again, and its hour stays lit" {
   tab.click("Start over")
   expect shown_marks(tab) == "...." and not is_won(tab)
   expect tab.texts(css("nav .solved")) == ["1"]
+}
+
+test "Redo brings back a replay from the solved wall, whose win Undo can't take back" {
+  tab = open_tab("/?wall=hour-2")
+  enter_marks(tab, "H..H..")
+  for label in ["B1", "C1", "B2", "C2"] { tab.right_click(stone(label)) }
+  expect is_won(tab) and tab.is_disabled("Undo") and tab.is_disabled("Redo")
+  tab.click("Start over")
+  enter_marks(tab, "H..H..")
+  tab.right_click(stone("B1"))
+  for _ in 0..4 { tab.click(role(:button, "Undo")) }
+  expect is_won(tab) and tab.is_disabled(role(:button, "Undo")) and tab.is_enabled("Redo")
+
+  for marks in ["......", "H.....", "H..H..", "HL.H.."] {
+    tab.click(role(:button, "Redo"))
+    expect shown_marks(tab) == marks and tab.texts(css("nav .solved")) == ["2"]
+  }
+
+  expect tab.is_disabled(role(:button, "Redo"))
 }
 
 // This is written out, so that the test also notices if players' old saves stop being read.
