@@ -2,7 +2,7 @@
 // proofs stop at the rules, and this covers how the page puts them together.
 import random
 import test_tabs { BrowserTab, css, open_tab, role }
-import ./player { guesses, is_won, shown_marks }
+import ./player { enter_marks, guesses, is_won, shown_marks }
 import ./rules/carving { Carving }
 import ./rules/catalog { Choice, Hour }
 import ./rules/samples { marks_of, words_allow }
@@ -70,7 +70,8 @@ fn Model.make_in_other_tab(edit self, wall: Size, move: Move, carvings: [Carving
 }
 
 fn Model.make(edit self, move: Move, carvings: [Carving]) {
-  if @is_solved() and move is not :start_over | :other_wall | :reload | :shade_in_other_tab(_, _) {
+  if @is_solved()
+      and move is not :start_over | :redo | :other_wall | :reload | :shade_in_other_tab(_, _) {
     return
   }
 
@@ -148,7 +149,7 @@ fn compare(tab: BrowserTab, model: Model, carving: Carving) {
   expect is_won(tab) == model.is_solved()
   expect tab.is_visible("Rub it out") == slate.is_supposing
   expect tab.is_enabled(role(:button, "Undo")) == (model.past.size > 0 and not model.is_solved())
-  expect tab.is_enabled(role(:button, "Redo")) == (model.future.size > 0 and not model.is_solved())
+  expect tab.is_enabled(role(:button, "Redo")) == (model.future.size > 0)
   expect tab.texts(css("nav .solved"))
     == [0, 1].filter(wall => model.is_lit[wall]).map(wall => "{wall + 1}")
 
@@ -291,4 +292,44 @@ test "the page agrees with the model as firm marks are tried and taken back" {
   }
 
   expect has_taken_back
+}
+
+// This asks nothing of the model, which could share a mistake about when Redo is on.
+test "however far Undo goes, Redo brings back each board that it took away" {
+  set_time_limit(120s)
+  tab = open_tab("/?wall=hour-1")
+  var rng = random.new(each(0..2)), times_back_at_win = 0
+  enter_marks(tab, solutions[0])
+  for _ in 0..6 {
+    if is_won(tab) { make_on_page(tab, :start_over, 0) }
+    for _ in 0..rng.below(4) {
+      moves: List<Move> = [
+        :click(rng.below(4)), :shade(rng.below(4)), :suppose, :hint, :keep, :start_over,
+      ]
+      make_on_page(tab, moves[rng.below(moves.size)], 0)
+    }
+
+    var taken = List<Text>()
+    while tab.is_enabled(role(:button, "Undo")) {
+      taken.push(saved_game(tab))
+      tab.press("ctrl+z")
+    }
+
+    // A move that changes nothing doesn't cost the way forward.
+    if is_won(tab) {
+      times_back_at_win += 1
+      make_on_page(tab, :click(rng.below(4)), 0)
+    }
+
+    while taken.pop() is some(saved) {
+      tab.press("ctrl+shift+z")
+      expect saved_game(tab) == saved
+    }
+  }
+
+  expect times_back_at_win > 0
+}
+
+fn saved_game(tab: BrowserTab) -> Text {
+  tab.stored(:local, "journal") else panic("nothing is saved")
 }
