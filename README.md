@@ -11,6 +11,7 @@ There are twelve walls, one for each hour of the night, from 2 × 2 to 5 × 5. *
 - **Keys** act on the tile that you last moved to, by the mouse or the arrows, or else on the one with the focus. Enter and Space click that tile, unless a link or some other button has the focus. After a hint that H opened, they carry on from the tile where they were, unless you've moved to another since. Going to another tab or window and back changes neither that tile nor which one is lit. Only the arrows, Undo and Redo repeat when they're held.
 - **A tap or a click** presses the button that it began on, in any size of window. Her words about the tile that you're leaving stay until it's over, so they can't move the button.
 - **Undo** goes back as far as when you opened the wall, or when another tab last changed it. It can't take back a win.
+- **Redo** brings back whatever Undo has just taken away, even if Undo went as far as a solved wall that you had started over.
 - **Start over** doesn't ask first, since Undo brings the marks back.
 
 A screen reader hears a tile's mark, then "in chalk", "a guess" and "cracked" just when it's drawn so, and then its words. Cracks keep clear of a tile's words, and a name such as "Column C" is never split between lines. On a narrow screen, a hint leaves as much of the wall in view as its words and buttons allow.

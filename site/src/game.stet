@@ -32,7 +32,7 @@ pub live cracked = progress.cracked_tiles(@wall, @board.marks)
 
 var history = undo.History<Board>.new()
 pub live can_undo = @history.can_undo() and not @is_solved
-pub live can_redo = @history.can_redo() and not @is_solved
+pub live can_redo = @history.can_redo()
 pub live is_blank = @board.marks.all(mark => mark is none)
 
 // The board that the history leads up to, and that any open hint is about.
@@ -112,7 +112,7 @@ fn play(move: fn(edit Board)) {
   save(next)
 }
 
-// This is the one move that's allowed on a solved wall.
+// This is the one new move that's allowed on a solved wall.
 pub fn start_over() {
   if @is_blank { return }
   @history.record(@board)
