@@ -146,6 +146,25 @@ test "no guess is refuted by a crack that the firm marks had already made" {
   expect guesses(tab) == ["A1"] and tab.is_visible(blame) and offers(tab).is_empty()
 }
 
+test "a tile that earlier chalk has cracked is no reason, and she takes the next if there is one" {
+  tab = suppose_on("hour-2", "", "A1H C2H A2H")
+  expect said_of_chalk(tab).starts_with("It follows that A2 is honest. A1 is honest,")
+  chalk(tab, "B2H")
+  expect said_of_chalk(tab) == "It’s a guess that B2 is honest. No tile forces that."
+  expect guesses(tab) == ["A1", "B2", "C2"] and numbers(tab) == "1 A1 3 A2 4 B2 2 C2"
+  expect offers(tab) == ["So C2 lies"]
+
+  tab.click(stone("B2"))
+  expect said_of_chalk(tab)
+    == "It follows that B2 lies. If it were honest, its words “My row holds only lies” would be false."
+  expect guesses(tab) == ["A1", "C2"] and offers(tab) == ["So C2 lies"]
+}
+
+test "a tile that the firm marks have cracked is no reason" {
+  tab = suppose_on("hour-2", "....H", "A2H")
+  expect guesses(tab) == ["A2"] and tab.is_visible(blame) and offers(tab).is_empty()
+}
+
 test "a conclusion that finishes the wall wins it" {
   tab = suppose_on("hour-2", "", "A1H B1L C1L A2H B2L C2H")
   tab.click("So C2 lies")
