@@ -1,7 +1,7 @@
 // Whether one mark follows from some others, and which tile's words make it so.
 import ./carving { Carving }
 import ./grid { Tile }
-import ./inference { consult }
+import ./inference { consult, is_contradicted }
 import ./verdict { Verdict, completes }
 
 // The tile has no way to fit its words, however the open tiles are marked. It may be open itself.
@@ -46,6 +46,12 @@ pub fn reason_for(carving: Carving, marks: [Verdict?], tile: Tile, verdict: Verd
     if result is not none and carving.agrees_with(reading) and completes(reading, marks) {
       reading[tile] == verdict
     }
+  }
+
+  // She says that the reason's mark couldn't stand otherwise. That would mislead if it couldn't
+  // stand with this verdict either.
+  claim if result is some(reason) and marks[tile] is none and marks[reason] is not none {
+    not is_contradicted(carving, marks.with_item_at(tile, verdict), reason)
   }
 
   doubted = with_mark(marks, tile, verdict.opposite())

@@ -75,13 +75,15 @@ pub fn words_allow(carving: Carving, marks: [Verdict?], speaker: Tile) -> Bool {
   false
 }
 
-// The first tile whose words would have no way to fit, if this tile had the other verdict.
+// The first tile whose words would have no way to fit if this tile had the other verdict, leaving
+// out any that has already cracked.
 pub fn reason_by_words(carving: Carving, marks: [Verdict?], tile: Tile, verdict: Verdict) -> Tile? {
   var doubted: List<Verdict?> = copy marks
   doubted[tile] = if verdict == :lie { :honest } else { :lie }
   for speaker, inscription in carving.inscriptions {
     named = tiles_named(inscription.sentence.text(), seen_from(carving, speaker))
     if speaker != tile and not named.has(tile) { continue }
+    if marks[speaker] is not none and not words_allow(carving, marks, speaker) { continue }
     if not words_allow(carving, doubted, speaker) { return speaker }
   }
 

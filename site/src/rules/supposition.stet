@@ -3,6 +3,7 @@
 import ./board { Board, has_sound_conclusions, is_right_up_to, marks_up_to }
 import ./carving { Carving }
 import ./grid { Tile }
+import ./inference { is_contradicted }
 import ./reason { follows, reason_for }
 import ./verdict { Verdict }
 
@@ -31,6 +32,11 @@ pub fn standing_of(carving: Carving, board: Board, at: Size) -> Standing? {
       (result == :follows(speaker))
         == (reason_for(carving, earlier, board.chalked[at], mark) == speaker)
     }
+  }
+
+  // No mark follows from a tile that had already cracked.
+  claim if result is some(:follows(reason)) {
+    not is_contradicted(carving, marks_up_to(board, at), reason)
   }
 
   tile = board.chalked[at]
