@@ -24,7 +24,7 @@ It's written in Stet, whose pages are experimental, and has been tried only in C
 
 ## Supposing
 
-**Guesses.** The sphinx judges each chalk mark by the firm marks and the chalk numbered before it, afresh after every change. It *follows* if the opposite mark would leave some tile with no way to fit its words, however the open tiles were marked. That tile is its *reason*: the chalked tile itself or one that names it, marked or open, and the first in reading order if there are several. Any other mark is a *guess*, unless it's concluded. A guess has a dashed border and a question mark. She speaks of the chalked tile that you point at, or else of the one with the highest number. An ordinary hint's chalk is never called a guess.
+**Guesses.** The sphinx judges each chalk mark by the firm marks and the chalk numbered before it, afresh after every change. It *follows* if the opposite mark would leave some tile with no way to fit its words, however the open tiles were marked. That tile is its *reason*: the chalked tile itself or one that names it, marked or open, and the first in reading order if there are several. A tile that those marks have already cracked is never a reason, so a mark with no other doesn't follow. Any other mark is a *guess*, unless it's concluded. A guess has a dashed border and a question mark. She speaks of the chalked tile that you point at, or else of the one with the highest number. An ordinary hint's chalk is never called a guess.
 
 **Conclusions.** When a tile is cracked, she finds the first chalk mark by which the wall had a crack. The last guess at or before it is refuted, and she offers a button such as "So C2 lies". That's one move, which gives the tile the opposite mark and rubs out all later chalk.
 
@@ -46,6 +46,7 @@ These must always hold:
 
 - While your firm marks are right, a conclusion never makes a wrong mark firm. It never changes a mark that's already firm.
 - What she says of your chalk comes from the words and marks on the wall alone, so she never gives away whether a guess is right.
+- She never says that a mark follows from a tile that had already cracked.
 - Taking back a mark changes no other tile's mark, and no chalk number.
 - While you suppose, no click or tap on a tile ever costs you a firm mark.
 - Links and games that were saved before she followed chalk open with the same marks and chalk.

@@ -13,7 +13,8 @@ spec fn cannot_fit(carving: Carving, marks: [Verdict?], tile: Tile) -> Bool {
   }
 }
 
-// The speaker is the tile or names it, and couldn't fit if the tile had the opposite verdict.
+// The speaker is the tile or names it, hasn't cracked, and couldn't fit if the tile had the
+// opposite verdict.
 pub spec fn is_reason(
   carving: Carving,
   marks: [Verdict?],
@@ -25,6 +26,7 @@ pub spec fn is_reason(
     and tile < marks.size
     and speaker < marks.size
     and (speaker == tile or carving.inscriptions[speaker].named.has(tile))
+    and not is_contradicted(carving, marks, speaker)
     and cannot_fit(carving, marks.with_item_at(tile, verdict.opposite()), speaker)
 }
 
@@ -57,7 +59,8 @@ pub fn reason_for(carving: Carving, marks: [Verdict?], tile: Tile, verdict: Verd
   doubted = with_mark(marks, tile, verdict.opposite())
   for speaker, inscription in carving.inscriptions {
     is_concerned = speaker == tile or inscription.named.has(tile)
-    if is_concerned and has_no_fit(carving, doubted, speaker) { return speaker }
+    if not is_concerned or consult(carving, marks, speaker) == :contradiction { continue }
+    if has_no_fit(carving, doubted, speaker) { return speaker }
   }
 
   none

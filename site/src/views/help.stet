@@ -42,7 +42,7 @@ pub view Help(on.close) {
       <h3>"Supposing"</h3>
       <p>
         "Press Suppose, and your new marks are only chalk. A mark "<b>"follows"</b>
-        " if, given your firm marks and the chalk before it, its opposite would leave that tile, or one that names it, with no way to fit its words. Any other is a "
+        " if, given your firm marks and the chalk before it, its opposite would leave that tile, or one that names it, with no way to fit its words. A tile that had already cracked doesn’t count. Any other mark is a "
         <b>"guess"</b>
         ", and has a dashed border and a question mark. Point at a chalked tile, and the sphinx tells you which it is, and why."
       </p>
