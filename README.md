@@ -54,6 +54,7 @@ These must always hold:
 ## Limits
 
 - A double click is two clicks, even on a tile that a hint has settled. On a narrow screen her buttons share a row, so a second tap on "Take back" lands on the one that takes its place.
+- Undo remembers the last 1,000 moves.
 - Saves are one value, so if two tabs save within a few milliseconds, one's move may be lost.
 - A save's word is taken for which marks were concluded, so one that's edited by hand can mislead her. A tab that's still running an older version of the page turns them back into guesses when it saves.
 - A few fresh temples, such as 18621 and 30659, take some seconds to open. They stay as they are.
@@ -101,6 +102,7 @@ The proofs cover the rules, in site/src/rules/, and not the page that uses them.
 **Guesses and conclusions.** She works these out from the wall's words and marks, and never from its solution.
 
 - A chalk mark is a guess just if it neither follows nor is concluded. One that follows is given the first of its reasons, and is right if the marks before it are.
+- A mark's reason is never a tile that the marks before it had cracked. If the reason is a tile that was marked before, the mark doesn't crack it either.
 - She refutes just the last guess at or before the first crack. The conclusion flips it and rubs out later chalk, and ends the supposition just if no earlier guess is left.
 - A conclusion in chalk lasts just until it, or chalk before it, is changed or cleared, or a firm mark is taken back. While it lasts, it's right if the marks before it are.
 - So while your firm marks are right, a conclusion makes no wrong mark firm. And if there's a crack but no conclusion, a firm mark really is wrong. Both rest on her earlier conclusions. Those that come back from Undo, Redo, a save or another tab aren't checked again, and that they come back unchanged is only tested.
@@ -123,11 +125,13 @@ The proofs cover the rules, in site/src/rules/, and not the page that uses them.
 - That a game saved before she followed chalk opens with the same marks and chalk.
 - That a damaged part of a save is dropped without costing any other wall its marks. If none of it can be read, as when it's cut short, the page says so and every wall starts afresh.
 - All that the page draws and does, including highlights, counts, chalk numbers, saving, Undo, the keys and when she offers to take back a mark. Three tests play long games against a plain model, with a second tab joining in. The model judges chalk by the tiles' English, and the rules are compared with it on larger walls too. Another test follows the keys through hints that end in seven ways.
+- That every key that marks a tile acts on the same one, as the player roams by the mouse, the arrows and the focus, and visits other tabs. The tests imitate the focus events that Chromium sends on such a visit.
+- That a tap or a click at a button's edge does what Enter on it does, in windows of drawn sizes, and that Redo brings back each board that Undo took from a replay.
 - What a screen reader calls a tile, and the layout: that cracks touch no word, that names stay whole, and that at 390 × 750 every hint on the twelfth hour leaves all five rows in view. While you suppose, her buttons stay in view and the wall stays still in six sizes of window, and so they do when a mark is taken back. The layout is measured only in the fonts that the tests' machine has.
 
 ## The code
 
 - site/src/rules/ has no state and no views. Start with statement.stet, carving.stet and wall.stet. inference.stet, argument.stet and search.stet do the reasoning, and solvable.stet proves that a hint is always there. mason.stet carves the walls, scene.stet decides what each tile shows, and telling.stet what a click does. reason.stet, supposition.stet and conclusion.stet follow the player's chalk, and remarks.stet has her words for it.
-- site/src/game.stet, lesson.stet, chalk.stet and showing.stet have the state, and site/src/views/ draws it.
+- site/src/game.stet, lesson.stet, chalk.stet, focus.stet and showing.stet have the state, and site/src/views/ draws it.
 
 The page uses Stet's look, icons, dialogs, toasts, tooltips, shortcuts and undo. It leaves widgets/list_keys, which moves along one axis where a wall has two, and widgets/tabs, since the hours are links with addresses of their own and often none is selected.
