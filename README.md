@@ -8,7 +8,7 @@ There are twelve walls, one for each hour of the night, from 2 × 2 to 5 × 5. *
 - **Click** for honest, and again for a lie. A tile cracks if your marks contradict it.
 - **Suppose** lets you try marks in chalk, and then keep them or rub them out. The sphinx follows your chalk, draws the conclusion, and lets you take back a firm mark (see Supposing).
 - **Hint** has the sphinx suppose something, and follow it a step at a time to a contradiction. Once she concludes, a click on that tile takes her advice, as do Enter, Space and the tap that would mark it. If you have wrong marks, she points those out first. While you suppose, she chalks a mark instead.
-- **Keys** act on the tile that you last moved to, by the mouse or the arrows, or else on the one with the focus. Enter and Space click that tile, unless a link or some other button has the focus. After a hint that H opened, they carry on from the tile where they were, unless you've moved to another since. Going to another tab or window and back changes neither that tile nor which one is lit. Only the arrows, Undo and Redo repeat when they're held.
+- **Keys** act on the tile that you last moved to, by the mouse or the arrows, or else on the one with the focus. Enter and Space click that tile, unless a link or some other button has the focus. After a hint that H opened, the keys carry on from the tile where they were, unless you've moved to another since. Going to another tab or window and back changes neither the tile that they act on nor the one that's lit. Only the arrows, Undo and Redo repeat when they're held.
 - **A tap or a click** presses the button that it began on, in any size of window. Her words about the tile that you're leaving stay until it's over, so they can't move the button.
 - **Undo** goes back as far as when you opened the wall, or when another tab last changed it. It can't take back a win.
 - **Redo** brings back whatever Undo has just taken away, even if Undo went as far as a solved wall that you had started over.
@@ -24,7 +24,7 @@ It's written in Stet, whose pages are experimental, and has been tried only in C
 
 ## Supposing
 
-**Guesses.** The sphinx judges each chalk mark by the firm marks and the chalk numbered before it, afresh after every change. It *follows* if the opposite mark would leave some tile with no way to fit its words, however the open tiles were marked. That tile is its *reason*: the chalked tile itself or one that names it, marked or open, and the first in reading order if there are several. A tile that those marks have already cracked is never a reason, so a mark with no other doesn't follow. Any other mark is a *guess*, unless it's concluded. A guess has a dashed border and a question mark. She speaks of the chalked tile that you point at, or else of the one with the highest number. An ordinary hint's chalk is never called a guess.
+**Guesses.** The sphinx judges each chalk mark by the firm marks and the chalk numbered before it, afresh after every change. It *follows* if the opposite mark would leave some tile with no way to fit its words, however the open tiles were marked. That tile is its *reason*: the chalked tile itself or one that names it, marked or open, and the first in reading order if there are several. A tile that the firm marks and the earlier chalk have already cracked is never a reason. A mark with no reason is a *guess*, unless it's concluded. A guess has a dashed border and a question mark. She speaks of the chalked tile that you point at, or else of the one with the highest number. An ordinary hint's chalk is never called a guess.
 
 **Conclusions.** When a tile is cracked, she finds the first chalk mark by which the wall had a crack. The last guess at or before it is refuted, and she offers a button such as "So C2 lies". That's one move, which gives the tile the opposite mark and rubs out all later chalk.
 
