@@ -10,7 +10,7 @@ There are twelve walls, one for each hour of the night, from 2 × 2 to 5 × 5. *
 - **Hint** has the sphinx suppose something, and follow it a step at a time to a contradiction. Once she concludes, a click on that tile takes her advice, as do Enter, Space and the tap that would mark it. If you have wrong marks, she points those out first. While you suppose, she chalks a mark instead.
 - **Keys** act on the tile that you last moved to, by the mouse or the arrows, or else on the one with the focus. Enter and Space click that tile, unless a link or some other button has the focus. After a hint that H opened, the keys carry on from the tile where they were, unless you've moved to another since. Going to another tab or window and back changes neither the tile that they act on nor the one that's lit. Only the arrows, Undo and Redo repeat when they're held.
 - **A tap or a click** presses the button that it began on, in any size of window. Her words about the tile that you're leaving stay until it's over, so they can't move the button.
-- **Undo** goes back as far as when you opened the wall, or when another tab last changed it. It can't take back a win.
+- **Undo** goes back up to 1,000 moves, but no further than when you opened the wall, or when another tab last changed it. It can't take back a win.
 - **Redo** brings back whatever Undo has just taken away, even if Undo went as far as a solved wall that you had started over.
 - **Start over** doesn't ask first, since Undo brings the marks back.
 
@@ -54,11 +54,14 @@ These must always hold:
 ## Limits
 
 - A double click is two clicks, even on a tile that a hint has settled. On a narrow screen her buttons share a row, so a second tap on "Take back" lands on the one that takes its place.
-- Undo remembers the last 1,000 moves.
 - Saves are one value, so if two tabs save within a few milliseconds, one's move may be lost.
 - A save's word is taken for which marks were concluded, so one that's edited by hand can mislead her. A tab that's still running an older version of the page turns them back into guesses when it saves.
-- A few fresh temples, such as 18621 and 30659, take some seconds to open. They stay as they are.
+- A few fresh temples, such as 18621 and 30659, take some seconds to open.
 - The order of the hours is fixed, though one may take more steps than the next.
+- With the system's forced colors on, a lie isn't shaded, and only its heading tells it apart.
+- On a small phone, a hint's own tile can be scrolled out of view, as C2 is on the twelfth hour at 375 × 553.
+- In a very low window, a crack can move the wall when you aren't supposing, as A2 does on the first hour at 932 × 430.
+- If the mouse leaves a tile in one jump just after a key, that tile stays lit and keeps the keys.
 
 ## How the brief was read
 
