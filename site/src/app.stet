@@ -1,6 +1,7 @@
 import site
 import widgets/toasts
 import widgets/tooltips
+import ./copier { BrowserCopier, Copier }
 import ./focus
 import ./game
 import ./keys
@@ -11,6 +12,8 @@ import ./views/speech { Speech }
 import ./views/sphinx { Mood, Sphinx }
 import ./views/temple { Temple }
 import ./views/tools { Tools }
+
+with Copier = BrowserCopier {}
 
 const config = site.Config { base: "./" }
 

@@ -104,3 +104,42 @@ test "the largest wall fits a small phone, and a laptop without scrolling" {
     expect tab.bounding_box(css(".page")).height == F64(height)
   }
 }
+
+test "the sphinx is troubled by a crack, and ponders only while her hint is open" {
+  tab = open_tab("/?wall=hour-2")
+  expect tab.name_of(css(".sphinx")) == "The sphinx looks calm"
+  tab.click(stone("B2"))
+  expect tab.name_of(css(".sphinx")) == "The sphinx looks troubled"
+
+  tab.click("Hint")
+  expect tab.name_of(css(".sphinx")) == "The sphinx looks pondering"
+  expect tab.is_visible("I can’t reason from a wrong mark, and you have misjudged B2.")
+  expect tab.texts(css(".speech button")) == ["Close", "Clear 1 mark"]
+
+  tab.click("Close")
+  expect tab.name_of(stone("B2")).starts_with("B2, honest, cracked:")
+  expect tab.name_of(css(".sphinx")) == "The sphinx looks troubled"
+}
+
+test "a fresh wall brings the dawn and lights no hour, and the next one brings back the night" {
+  tab = open_tab("/?wall=tablet-1")
+  expect tab.is_visible("Tablet No. 1")
+  enter_marks(tab, "LHLHLHLHL")
+  expect tab.is_visible(
+    "You unmasked its 5 lies. And look, here comes the sun. You may pass, traveler, unless you would like another."
+  )
+  expect tab.attribute(css(".desert"), "class") == "desert dawn"
+  expect tab.count(css("nav .solved")) == 0
+
+  tab.click("Carve me a new tablet")
+  expect shown_marks(tab) == ".".repeat(9) and tab.attribute(css(".desert"), "class") == "desert"
+}
+
+test "a day's wall brings the dawn, and leads to a fresh shrine" {
+  tab = open_tab("/?wall=day-2027-01-08")
+  expect tab.is_visible("The Wall of 2027-01-08") and tab.is_visible("One wall a day.")
+  enter_marks(tab, "HLLLHHLLHHHHLHLL")
+  expect tab.attribute(css(".desert"), "class") == "desert dawn"
+  tab.click("Carve me a new shrine")
+  expect shown_marks(tab) == ".".repeat(16)
+}

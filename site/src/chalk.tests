@@ -414,3 +414,13 @@ test "the offer is left behind with its wall, even for a smaller one that's in c
   tab.back()
   expect tab.count(css(".stone")) == 25 and is_supposing(tab) and take_backs(tab).is_empty()
 }
+
+test "starting over ends a supposition, and Undo brings it back with its guesses" {
+  tab = suppose_on("hour-2", "", "")
+  expect tab.is_disabled("Keep it") and tab.is_disabled("Start over")
+  chalk(tab, "A1H C2H")
+  tab.click("Start over")
+  expect shown_marks(tab) == "......" and not is_supposing(tab)
+  tab.click("Undo")
+  expect is_supposing(tab) and guesses(tab) == ["A1", "C2"] and numbers(tab) == "1 A1 2 C2"
+}

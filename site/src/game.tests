@@ -153,3 +153,15 @@ test "three tabs that take turns on different walls lose none of each other's ma
   for tab in tabs { tab.reload() }
   expect tabs.map(tab => shown_marks(tab)) == ["L..L.....", ".L..L....", "..L..L..."]
 }
+
+test "Undo goes back just 1,000 moves" {
+  set_time_limit(120s)
+  tab = open_tab("/?wall=hour-3")
+  tab.click(stone("A1"))
+  tab.hover(stone("B1"))
+  for _ in 0..1001 { tab.press("t") }
+  for _ in 0..999 { tab.press("ctrl+z") }
+  expect shown_marks(tab) == "H........" and tab.is_enabled("Undo")
+  tab.click("Undo")
+  expect shown_marks(tab) == "HH......." and tab.is_disabled(role(:button, "Undo"))
+}

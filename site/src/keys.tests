@@ -421,3 +421,21 @@ test "the keys that lead to another tab or window light no tile" {
   tab.press("f")
   expect shown_marks(tab) == "L....." and tab.texts(css(".speaking .label")) == ["A1"]
 }
+
+test "Enter opens the help while a tile is pointed at, and then no key marks that tile" {
+  tab = open_tab("/?wall=hour-2")
+  tab.hover(stone("B1"))
+  tab.press_in("How to play", "enter")
+  for key in ["space", "enter", "t", "right"] { tab.press(key) }
+  expect tab.is_visible(css(".help")) and shown_marks(tab) == "......"
+}
+
+test "Enter goes on with a hint that H opened, and the focus then goes to the player's tile" {
+  tab = open_tab("/?wall=hour-2")
+  tab.hover(stone("A1"))
+  for key in ["h", "enter"] { tab.press(key) }
+  expect tab.is_visible("That’s a contradiction, so B2 lies.")
+  tab.press("enter")
+  expect shown_marks(tab) == "....L." and tab.count(css(".chalked")) == 0
+  expect tab.is_focused(stone("A1"))
+}

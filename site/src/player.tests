@@ -24,9 +24,14 @@ pub fn enter_marks(tab: BrowserTab, letters: Str) {
 
 pub fn is_won(tab: BrowserTab) -> Bool { tab.is_visible("The wall agrees with itself.") }
 
+// The words of each notice that's showing, without the "×" of its button.
+pub fn notices(tab: BrowserTab) -> List<Text> {
+  tab.texts(css(".toast")).map(words => words.replace(" ×", ""))
+}
+
 // Gives open tiles these marks in turn, written as in "B1H A1L".
 pub fn chalk(tab: BrowserTab, marks: Str) {
-  for word in marks.split(' ') {
+  for word in marks.words() {
     if word[2] == 'H' { tab.click(stone(word[..2])) } else { tab.right_click(stone(word[..2])) }
   }
 }

@@ -4,6 +4,7 @@ import icons { Icon }
 import locale
 import widgets/dialog
 import widgets/toasts
+import ../copier { Copier }
 import ../game
 import ../rules/catalog { Scale }
 
@@ -11,7 +12,7 @@ action copy_link() {
   skip if running
 
   link = "{window.origin}{window.location.pathname}?wall={game.choice.code()}"
-  if await Clipboard.write(link) {
+  if await Copier.write(link) == :copied {
     toasts.show("The link is copied.", kind: :success)
   } else {
     toasts.show("This browser wouldn’t copy the link, which is {link}", kind: :error, duration: 0s)
