@@ -2,10 +2,10 @@ import site
 import widgets/toasts
 import widgets/tooltips
 import ./copier { BrowserCopier, Copier }
-import ./focus
 import ./game
 import ./keys
 import ./lesson
+import ./place
 import ./views/desert { Desert }
 import ./views/masthead { Masthead }
 import ./views/speech { Speech }
@@ -50,8 +50,8 @@ view Page() {
     class="page dark"
     class.supposing={game.board.is_supposing}
     on.keydown={keys.press(event)}
-    on.mousedown={if event.button == 0 { focus.begin_press() }}
-    on.mouseup={focus.end_press()}
+    on.mousedown={if event.button == 0 { place.begin_press() }}
+    on.mouseup={place.end_press()}
   >
     <Desert hour={@hour} is_dawn={@is_dawn}/>
     <Masthead/>

@@ -1,5 +1,6 @@
 // The player's supposition, as the sphinx follows it.
 import ./game
+import ./place
 import ./rules/conclusion { conclusion_for }
 import ./rules/remarks { remark_on }
 import ./rules/supposition { next_chalk }
@@ -14,7 +15,7 @@ var has_found_nothing = false
 live pointed_chalk = if @is_answering {
   none
 } else {
-  game.board.chalked.find_where(tile => tile == game.pointed)
+  game.board.chalked.find_where(tile => tile == place.pointed)
 }
 
 // She speaks of the chalk that the player is pointing at, or else of the latest.

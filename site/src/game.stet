@@ -4,6 +4,7 @@ import storage
 import extra/undo
 import ./chalk
 import ./lesson
+import ./place
 import ./rules/board { Board }
 import ./rules/catalog { Choice, Scale }
 import ./rules/conclusion { draw_conclusion }
@@ -38,20 +39,13 @@ pub live is_blank = @board.marks.all(mark => mark is none)
 // The board that the history leads up to, and that any open hint is about.
 var known_board = @board
 
-// The tile that the pointer or the keyboard is on.
-pub var pointed: Tile? = none
-
 // The firm tile that the player last tried to chalk, which the sphinx offers to take back.
 pub var tried: Tile? = none
-
-// The keys can scroll the wall under a resting mouse, which then enters tiles without meaning to.
-var is_mouse_resting = false
 
 task arrive {
   restart on @choice
 
-  look_away()
-  lesson.forget_place()
+  place.leave_wall()
   forget_the_past()
 }
 
@@ -72,37 +66,6 @@ fn hear_other_tab() {
 pub fn open(next: Choice) { router.push("?wall={next.code()}") }
 
 pub fn open_fresh(scale: Scale) { open(:fresh(scale, u32(Random.below(100_000)))) }
-
-pub fn point_at(tile: Tile) {
-  @pointed = tile
-  chalk.heed_pointer()
-}
-
-pub fn move_to(tile: Tile) {
-  Window.focus("tile-{tile}")
-  point_at(tile)
-}
-
-pub fn look_away() { @pointed = none }
-
-pub fn leave(tile: Tile) {
-  if @pointed == tile { @pointed = none }
-}
-
-pub fn rest_mouse() { @is_mouse_resting = true }
-
-pub fn move_mouse(tile: Tile) {
-  @is_mouse_resting = false
-  point_at(tile)
-}
-
-pub fn enter_by_mouse(tile: Tile) {
-  if not @is_mouse_resting { point_at(tile) }
-}
-
-pub fn leave_by_mouse(tile: Tile) {
-  if not @is_mouse_resting { leave(tile) }
-}
 
 // Makes a move that can be undone.
 fn play(move: fn(edit Board)) {

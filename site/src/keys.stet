@@ -1,9 +1,10 @@
-// The keyboard. One table feeds both the keys and the list of them in the help.
+// The keyboard. One table feeds both the keys and the list of them in the help. Which tile a key
+// acts on is up to place.stet.
 import widgets/shortcuts
 import ./chalk
-import ./focus
 import ./game
 import ./lesson
+import ./place
 
 pub table Shortcut | keys: Str     | label: Str               | repeats: Bool {
   honest           | "t"           | "Mark as honest"         | false
@@ -21,13 +22,10 @@ pub live commands = Shortcut.all.map(id => shortcuts.Command { id, label: id.lab
 var listener = shortcuts.Listener()
 
 pub fn press(key: KeyEvent) {
-  game.rest_mouse()
-
-  // The page never hears the end of some presses, such as one that drags a link.
-  focus.end_press()
+  place.hear_key()
   if @listener.press(key, @commands) is some(shortcut) {
     if shortcut.repeats or not key.repeat { run(shortcut) }
-  } else if key.key is "Enter" | " " and not is_control_focused() and focus.aim() is some(tile) {
+  } else if key.key is "Enter" | " " and not place.is_on_control() and place.aim() is some(tile) {
     // The browser would click the tile with the focus, which may be another.
     key.prevent_default()
     if not key.repeat { game.click(tile) }
@@ -36,15 +34,12 @@ pub fn press(key: KeyEvent) {
     key.prevent_default()
   } else if direction_of(key.key) is some((across, down)) and not (key.alt or key.meta) {
     key.prevent_default()
-    move(across, down)
+    place.step(game.wall.carving.grid, across, down)
   }
 }
 
-// A link or a button keeps Enter and Space for itself, unless it's a tile or is turned off.
-fn is_control_focused() -> Bool { focus.is_on("a, button:not(.stone, :disabled)") }
-
 fn run(shortcut: Shortcut) {
-  aimed = focus.aim()
+  aimed = place.aim()
   match shortcut {
     :honest => if aimed is some(tile) { game.toggle(tile, :honest) }
     :lie => if aimed is some(tile) { game.toggle(tile, :lie) }
@@ -63,14 +58,4 @@ table direction_of(key: Str) -> (Int, Int)? {
   "ArrowUp"    => (0, -1)
   "ArrowDown"  => (0, 1)
   else         => none
-}
-
-fn move(across: Int, down: Int) {
-  next = if (focus.aim() else lesson.place) is some(tile) {
-    game.wall.carving.grid.step(tile, across, down)
-  } else {
-    0
-  }
-
-  game.move_to(next)
 }

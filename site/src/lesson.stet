@@ -1,17 +1,12 @@
 // The hint that the sphinx is giving, and how far she has got with it.
 import ./game
-import ./rules/grid { Tile }
+import ./place
 import ./rules/hint { Hint }
 import ./rules/scene { scene_of }
 import ./rules/walkthrough { Beat }
 
 // This is zero while no hint is open.
 var beats_told: Size = 0
-
-// A hint takes the focus, and lights up tiles of its own. So once H has been pressed, `place` has
-// the tile that the keys go back to when it closes.
-var is_keeping_place = false
-pub var place: Tile? = none
 
 pub live shown = scene_of(game.wall, game.board, @beats_told)
 pub live advice: Hint? = @shown.telling.advice
@@ -25,8 +20,7 @@ pub live can_help = not game.is_solved and not game.board.is_supposing
 // Opens a hint, or tells its next beat, or at the end takes its advice.
 pub fn go_on() {
   if not @can_help { return }
-  keep_place()
-  game.look_away()
+  place.make_way_for_hint()
   if @advice is none or not @is_finished {
     @beats_told += 1
     return
@@ -40,7 +34,7 @@ pub fn go_on() {
 }
 
 pub fn go_on_by_key() {
-  @is_keeping_place = @can_help
+  if @can_help { place.use_bookmark() }
   go_on()
 }
 
@@ -50,16 +44,5 @@ pub fn go_back() {
 
 pub fn close() {
   @beats_told = 0
-  keep_place()
-  if @place is some(tile) { game.move_to(tile) }
-  forget_place()
-}
-
-pub fn keep_place() {
-  if @is_keeping_place { @place = game.pointed else @place }
-}
-
-pub fn forget_place() {
-  @is_keeping_place = false
-  @place = none
+  place.come_back_from_hint()
 }

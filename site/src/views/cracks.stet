@@ -1,11 +1,12 @@
 // What the sphinx says of a wall that has cracked.
 import ../game
+import ../place
 import ../rules/narration { why_it_cracked }
 import ./prose { Prose }
 
 pub view Cracks() {
   // She explains the crack that the player is pointing at, or else the first.
-  tile = game.cracked.first_where(it => it == game.pointed) else game.cracked.first() else return
+  tile = game.cracked.first_where(it => it == place.pointed) else game.cracked.first() else return
 
   <h2>
     if game.cracked.size == 1 {

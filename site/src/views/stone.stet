@@ -1,7 +1,7 @@
 // One tile of the wall.
 import icons { Icon }
-import ../focus
 import ../game
+import ../place
 import ../rules/carving { Inscription }
 import ../rules/grid { Tile }
 import ../rules/scene { Face }
@@ -30,7 +30,7 @@ pub view Stone(tile: Tile, inscription: Inscription, face: Face) {
   var is_first_tap = false
 
   fn press() {
-    game.point_at(tile)
+    place.point_at(tile)
     if not @is_first_tap { game.click(tile) }
     @is_first_tap = false
   }
@@ -53,12 +53,12 @@ pub view Stone(tile: Tile, inscription: Inscription, face: Face) {
     style.--order={tile}
     data-mark={state_name(mark)}
     aria-label="{label}, {spoken(face)}: {inscription.sentence.text()}"
-    on.pointerenter={if not event.touch { game.enter_by_mouse(tile) }}
-    on.pointermove={if not event.touch { game.move_mouse(tile) }}
-    on.pointerleave={if not event.touch { game.leave_by_mouse(tile) }}
-    on.focus={focus.enter(tile)}
-    on.blur={focus.leave_if_gone()}
-    on.pointerdown={@is_first_tap = event.touch and game.pointed != tile}
+    on.pointerenter={if not event.touch { place.enter_by_mouse(tile) }}
+    on.pointermove={if not event.touch { place.move_mouse(tile) }}
+    on.pointerleave={if not event.touch { place.leave_by_mouse(tile) }}
+    on.focus={place.enter_by_focus(tile)}
+    on.blur={place.leave_if_focus_went()}
+    on.pointerdown={@is_first_tap = event.touch and place.pointed != tile}
     on.pointercancel={@is_first_tap = false}
     on.click={press()}
     on.contextmenu.prevent={game.toggle(tile, :lie)}
