@@ -19,7 +19,7 @@ const config = site.Config { base: "./" }
 
 live mood: Mood = if game.is_solved {
   :delighted
-} else if lesson.advice is not none {
+} else if lesson.is_open {
   :pondering
 } else if game.cracked.size > 0 {
   :troubled

@@ -5,8 +5,7 @@ import ./rules/conclusion { conclusion_for }
 import ./rules/remarks { remark_on }
 import ./rules/supposition { next_chalk }
 
-pub live offer = conclusion_for(game.wall.carving, game.board)
-pub live can_hint = game.board.is_supposing and not game.is_solved and game.cracked.is_empty()
+pub live conclusion = conclusion_for(game.wall.carving, game.board)
 
 // A hint's answer comes before the tile that was being pointed at, until the player points again.
 var is_answering = false
@@ -29,18 +28,12 @@ pub live remark: Text? = if @pointed_chalk is some(at) {
   none
 }
 
-// Chalks one mark that follows.
-pub fn hint() {
-  if not @can_hint { return }
+// Her hint for a supposition is to chalk one mark that follows.
+pub fn add_mark() {
   found = next_chalk(game.wall.carving, game.board)
   if found is some((tile, verdict)) { game.mark(tile, verdict) }
   @has_found_nothing = found is none
   @is_answering = true
-}
-
-// Takes the conclusion if there is one, or else a hint.
-pub fn go_on() {
-  if @offer is none { hint() } else { game.conclude() }
 }
 
 pub fn heed_pointer() { @is_answering = false }

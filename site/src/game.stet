@@ -2,7 +2,7 @@
 import router
 import storage
 import extra/undo
-import ./chalk
+import ./hints
 import ./lesson
 import ./place
 import ./rules/board { Board }
@@ -14,7 +14,7 @@ import ./rules/progress
 import ./rules/verdict { Verdict }
 
 live saved =
-  storage.slot("journal", Journal {}, from_text: read_journal, on.outside_change: hear_other_tab())
+  storage.slot("journal", Journal {}, from_text: read_journal, on.outside_change: catch_up())
 
 pub live journal = @saved.value
 pub live is_save_unreadable = @saved.is_unreadable
@@ -54,12 +54,11 @@ fn forget_the_past() {
   @history.clear()
   @known_board = @board
   @tried = none
-  lesson.close()
-  chalk.forget_hint()
+  hints.forget()
 }
 
-// The journal holds every wall, so the change may have been to some other one.
-fn hear_other_tab() {
+// Forgets the past if another tab has changed this wall, and not just some other in the journal.
+fn catch_up() {
   if @board != @known_board { forget_the_past() }
 }
 
@@ -98,11 +97,10 @@ fn save(take next: Board) {
   @saved.change(it => it.record(played, seen, next, is_won))
   @known_board = next
   if next != seen { @tried = none }
-  lesson.close()
-  chalk.forget_hint()
+  hints.forget()
 
   // If this tab had missed a save, the move was dropped, and the board is the other tab's.
-  hear_other_tab()
+  catch_up()
 }
 
 pub fn mark(tile: Tile, verdict: Verdict?) {

@@ -1,8 +1,8 @@
 // The keyboard. One table feeds both the keys and the list of them in the help. Which tile a key
 // acts on is up to place.stet.
 import widgets/shortcuts
-import ./chalk
 import ./game
+import ./hints
 import ./lesson
 import ./place
 
@@ -44,7 +44,7 @@ fn run(shortcut: Shortcut) {
     :honest => if aimed is some(tile) { game.toggle(tile, :honest) }
     :lie => if aimed is some(tile) { game.toggle(tile, :lie) }
     :clear => if aimed is some(tile) { game.erase(tile) }
-    :hint => if game.board.is_supposing { chalk.go_on() } else { lesson.go_on_by_key() }
+    :hint => hints.ask_by_key()
     :close => lesson.close()
     :suppose => if game.board.is_supposing { game.rub_out() } else { game.suppose() }
     :undo => game.undo_move()

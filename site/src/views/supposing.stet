@@ -34,7 +34,7 @@ pub view Supposing() {
     }
     if game.cracked.size > 0 {
       <Cracks/>
-      <p class="upshot">{lesson_of_cracks(carving, chalk.offer, game.cracked.size)}</p>
+      <p class="upshot">{lesson_of_cracks(carving, chalk.conclusion, game.cracked.size)}</p>
     }
   </div>
   <footer class.crowded={game.tried is not none}>
@@ -44,9 +44,9 @@ pub view Supposing() {
       </button>
     }
     <button disabled={game.board.chalked.is_empty()} on.click={game.keep_chalk()}>"Keep it"</button>
-    <button class.primary={chalk.offer is none} on.click={game.rub_out()}>"Rub it out"</button>
-    if chalk.offer is some(offer) {
-      <button class="primary offer" on.click={game.conclude()}>{offer_of(carving, offer)}</button>
+    <button class.primary={chalk.conclusion is none} on.click={game.rub_out()}>"Rub it out"</button>
+    if chalk.conclusion is some(conclusion) {
+      <button class="primary offer" on.click={game.conclude()}>{offer_of(carving, conclusion)}</button>
     }
   </footer>
 }

@@ -1,16 +1,12 @@
 // The buttons under the sphinx.
 import icons { Icon }
-import ../chalk
 import ../game
+import ../hints
 import ../lesson
 
 pub view Tools() {
-  <div class="tools" class.behind-hint={lesson.advice is not none} role="group" aria-label="Tools">
-    <button
-      class="primary"
-      disabled={not (lesson.can_help or chalk.can_hint) or lesson.advice is not none}
-      on.click={if game.board.is_supposing { chalk.hint() } else { lesson.go_on() }}
-    >
+  <div class="tools" class.behind-hint={lesson.is_open} role="group" aria-label="Tools">
+    <button class="primary" disabled={not hints.can_ask} on.click={hints.ask()}>
       <Icon name={icons.lightbulb}/>"Hint"
     </button>
     <button
