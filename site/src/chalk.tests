@@ -63,7 +63,7 @@ test "a guess is named so before its crack, and every change is judged afresh" {
   expect shown_marks(tab) == "L..HL." and guesses(tab) == ["A1", "A2"]
 }
 
-fn offers(tab: BrowserTab) -> List<Text> { tab.texts(css(".offer")) }
+fn conclusions(tab: BrowserTab) -> List<Text> { tab.texts(css(".conclude")) }
 
 // Each chalk mark's number and tile, in reading order, as in "2 A1 1 B1".
 fn numbers(tab: BrowserTab) -> Text { tab.texts(css(".chalk-number, .chalked .label")).join(" ") }
@@ -72,17 +72,17 @@ fn is_supposing(tab: BrowserTab) -> Bool { tab.is_visible("Rub it out") }
 
 test "the only guess before a crack is refuted, and its opposite made firm in one move" {
   tab = suppose_on("hour-2", "", "B1H A1H C2H A2H")
-  expect tab.texts(css(".cracked .label")) == ["A2"] and offers(tab) == ["So B1 lies"]
+  expect tab.texts(css(".cracked .label")) == ["A2"] and conclusions(tab) == ["So B1 lies"]
   expect tab.is_visible("That refutes your guess that B1 is honest.")
   chalk(tab, "C1L")
-  expect guesses(tab) == ["B1", "C1"] and offers(tab) == ["So B1 lies"]
+  expect guesses(tab) == ["B1", "C1"] and conclusions(tab) == ["So B1 lies"]
   expect tab.is_visible("The earliest crack refutes your guess that B1 is honest.")
 
   tab.click("So B1 lies")
   expect shown_marks(tab) == ".L...." and numbers(tab) == "" and not is_supposing(tab)
   tab.click("Undo")
   expect shown_marks(tab) == "HHLH.H" and numbers(tab) == "2 A1 1 B1 5 C1 4 A2 3 C2"
-  expect offers(tab) == ["So B1 lies"]
+  expect conclusions(tab) == ["So B1 lies"]
 }
 
 test "a conclusion under an earlier guess stays in chalk, through a reload and in another tab" {
@@ -134,7 +134,7 @@ const blame = "It took no guess to crack the wall, so one of your firm marks mus
 test "a crack with no guess before it is laid to the firm marks" {
   tab = suppose_on("hour-2", ".H", "A1H C2H A2H")
   expect guesses(tab).is_empty() and tab.texts(css(".cracked .label")) == ["A2"]
-  expect tab.is_visible(blame) and offers(tab).is_empty() and tab.is_disabled("Hint")
+  expect tab.is_visible(blame) and conclusions(tab).is_empty() and tab.is_disabled("Hint")
   tab.press("h")
   expect shown_marks(tab) == "HH.H.H" and is_supposing(tab)
   tab.click("Rub it out")
@@ -143,7 +143,7 @@ test "a crack with no guess before it is laid to the firm marks" {
 
 test "no guess is refuted by a crack that the firm marks had already made" {
   tab = suppose_on("hour-2", "....H", "A1H")
-  expect guesses(tab) == ["A1"] and tab.is_visible(blame) and offers(tab).is_empty()
+  expect guesses(tab) == ["A1"] and tab.is_visible(blame) and conclusions(tab).is_empty()
 }
 
 test "a tile that earlier chalk has cracked is no reason, and she takes the next if there is one" {
@@ -152,17 +152,17 @@ test "a tile that earlier chalk has cracked is no reason, and she takes the next
   chalk(tab, "B2H")
   expect said_of_chalk(tab) == "It’s a guess that B2 is honest. No tile forces that."
   expect guesses(tab) == ["A1", "B2", "C2"] and numbers(tab) == "1 A1 3 A2 4 B2 2 C2"
-  expect offers(tab) == ["So C2 lies"]
+  expect conclusions(tab) == ["So C2 lies"]
 
   tab.click(stone("B2"))
   expect said_of_chalk(tab)
     == "It follows that B2 lies. If it were honest, its words “My row holds only lies” would be false."
-  expect guesses(tab) == ["A1", "C2"] and offers(tab) == ["So C2 lies"]
+  expect guesses(tab) == ["A1", "C2"] and conclusions(tab) == ["So C2 lies"]
 }
 
 test "a tile that the firm marks have cracked is no reason" {
   tab = suppose_on("hour-2", "....H", "A2H")
-  expect guesses(tab) == ["A2"] and tab.is_visible(blame) and offers(tab).is_empty()
+  expect guesses(tab) == ["A2"] and tab.is_visible(blame) and conclusions(tab).is_empty()
 }
 
 test "a conclusion that finishes the wall wins it" {
@@ -178,7 +178,7 @@ test "chalk that was saved before she followed it is judged too" {
   tab.store(:local, "journal", `{"boards":{"hour-2":` + board + `},"solved":[]}`)
   tab.reload()
   expect shown_marks(tab) == "H..H.H" and numbers(tab) == "1 A1 3 A2 2 C2"
-  expect guesses(tab) == ["A1", "C2"] and offers(tab) == ["So C2 lies"]
+  expect guesses(tab) == ["A1", "C2"] and conclusions(tab) == ["So C2 lies"]
 }
 
 test "a save that lists an open tile as chalk, or a tile twice, still opens" {
@@ -209,7 +209,7 @@ test "each hint chalks one mark that follows, as one move, until a tile cracks" 
     expect said_of_chalk(tab).starts_with("It follows that ")
   }
 
-  expect tab.count(css(".cracked")) > 0 and offers(tab) == ["So A1 is honest"]
+  expect tab.count(css(".cracked")) > 0 and conclusions(tab) == ["So A1 is honest"]
   tab.press("h")
   expect shown_marks(tab) == "H....." and not is_supposing(tab)
   tab.press("ctrl+z")
@@ -318,7 +318,7 @@ test "a conclusion doesn't outlast a firm mark that it may have rested on" {
   tab.click("Redo")
   tab.reload()
   while tab.is_enabled("Hint") { tab.click("Hint") }
-  expect offers(tab) == ["So A2 is honest"]
+  expect conclusions(tab) == ["So A2 is honest"]
 }
 
 fn take_backs(tab: BrowserTab) -> List<Text> { tab.texts(css(".take-back")) }
@@ -331,14 +331,14 @@ test "a click on a firm tile has her offer to take it back, which leaves the cha
   tab.click("Take back B1")
   expect shown_marks(tab) == "H..H.H" and numbers(tab) == "1 A1 3 A2 2 C2"
   expect guesses(tab) == ["A1", "C2"] and tab.texts(css(".cracked .label")) == ["A2"]
-  expect offers(tab) == ["So C2 lies"] and take_backs(tab).is_empty()
+  expect conclusions(tab) == ["So C2 lies"] and take_backs(tab).is_empty()
 }
 
 test "taking back is one move, which is saved, and which rubbing out doesn't undo" {
   tab = suppose_on("hour-2", ".H", "A1H C2H A2H")
   for target in [stone("B1"), "Take back B1", "Undo"] { tab.click(target) }
   expect tab.name_of(stone("B1")).starts_with("B1, honest:") and guesses(tab).is_empty()
-  expect take_backs(tab).is_empty() and offers(tab).is_empty()
+  expect take_backs(tab).is_empty() and conclusions(tab).is_empty()
   tab.click("Redo")
   tab.reload()
   expect shown_marks(tab) == "H..H.H" and numbers(tab) == "1 A1 3 A2 2 C2"
@@ -360,7 +360,7 @@ test "she offers to take back only the firm tile that was last tried, and shows 
   expect shown_marks(tab) == "HHL..." and numbers(tab) == "1 A1" and take_backs(tab).is_empty()
 }
 
-test "each way of marking a firm tile only brings the offer, however often it's tried" {
+test "each way of marking a firm tile only brings “Take back”, however often it's tried" {
   (label, way) = (each("B1", "C1"), each("click", "right click", "enter", "space", "t", "f"))
   tab = suppose_on("hour-2", ".HL", "A1H")
   for _ in 0..3 {
@@ -378,7 +378,7 @@ test "each way of marking a firm tile only brings the offer, however often it's 
   expect shown_marks(tab) == ".HL..."
 }
 
-test "the offer outlasts what changes no mark" {
+test "“Take back” outlasts what changes no mark" {
   tab = suppose_on("hour-5", "HLH", "B2H")
   for target in [stone("A1"), "Hint"] { tab.click(target) }
   expect said_of_chalk(tab) == dead_end
@@ -388,7 +388,7 @@ test "the offer outlasts what changes no mark" {
   expect shown_marks(tab) == "HLH.H...." and take_backs(tab) == ["Take back A1"]
 }
 
-test "the offer goes with a change of marks, the supposition or a reload, and doesn't come back" {
+test "“Take back” goes with a change of marks, the supposition or a reload, and doesn't come back" {
   way = each("Hint", "Undo", "Keep it", "Rub it out", "Start over", "other tab", "reload")
   tab = suppose_on("hour-2", "H", "C1L")
   tab.click(stone("A1"))
@@ -404,7 +404,7 @@ test "the offer goes with a change of marks, the supposition or a reload, and do
   expect is_supposing(tab) and take_backs(tab).is_empty()
 }
 
-test "the offer is left behind with its wall, even for a smaller one that's in chalk too" {
+test "“Take back” is left behind with its wall, even for a smaller one that's in chalk too" {
   tab = suppose_on("hour-1", "H", "B1L")
   tab.click("Hour 12")
   for target in [stone("E5"), "Suppose", stone("E5")] { tab.click(target) }

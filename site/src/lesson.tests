@@ -104,7 +104,7 @@ fn hear_beats(tab: BrowserTab, beats: Int) -> Bool {
     if tab.is_visible("And then?") { tab.click("And then?") }
   }
 
-  tab.count(css(".conclusion")) == 1
+  tab.count(css(".summing-up")) == 1
 }
 
 test "a hint changes what a press does only to the tile that it has settled, which it marks rightly" {

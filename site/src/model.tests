@@ -129,7 +129,7 @@ fn make_on_page(tab: BrowserTab, move: Move, wall: Size) {
     :keep => press_if_offered(tab, "Keep it")
     :rub_out => press_if_offered(tab, "Rub it out")
     :hint => if tab.is_visible("Rub it out") { press_if_offered(tab, "Hint") }
-    :conclude => if tab.count(css(".offer")) > 0 { tab.click(css(".offer")) }
+    :conclude => if tab.count(css(".conclude")) > 0 { tab.click(css(".conclude")) }
     :undo => press_if_offered(tab, "Undo")
     :redo => press_if_offered(tab, "Redo")
     :start_over => press_if_offered(tab, "Start over")
@@ -169,7 +169,7 @@ fn compare(tab: BrowserTab, model: Model, carving: Carving) {
   guessed = slate.guesses(carving).map(at => slate.chalk[at].tile).sorted()
   expect guesses(tab) == guessed.map(tile => carving.grid.label(tile))
   refuted = slate.refuted(carving).map(at => slate.chalk[at])
-  expect tab.texts(css(".offer")).first() == refuted.map(
+  expect tab.texts(css(".conclude")).first() == refuted.map(
     it => "So {carving.grid.label(it.tile)} {if it.letter == 'H' { "lies" } else { "is honest" }}"
   )
   expect tab.texts(css(".take-back")).join(", ")

@@ -3,7 +3,7 @@ import time { Date }
 import ./catalog { Choice, Hour, Scale }
 import ./samples { marks_of }
 import ./skeptic { check_beats, marks_stated }
-import ./walkthrough { conclusion, walk_through }
+import ./walkthrough { summing_up, walk_through }
 
 test "wrong marks are pointed out before anything is argued, and a solved wall needs no hint" {
   wall = Choice.hour(:first).wall()
@@ -23,7 +23,7 @@ fn finish_by_hints(wall: Wall, seed: Int, max_steps: Int) {
     beats = walk_through(argument, wall.carving, marks)
     expect beats.size <= max_steps + 2
     check_beats(beats, wall.carving, marks)
-    concluded = marks_stated(conclusion(argument, wall.carving), wall.carving)
+    concluded = marks_stated(summing_up(argument, wall.carving), wall.carving)
     expect concluded[argument.tile] == wall.solution[argument.tile]
     marks[argument.tile] = argument.supposed.opposite()
   }

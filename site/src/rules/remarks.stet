@@ -40,7 +40,7 @@ fn objection(
 }
 
 // What a cracked wall shows. `cracks` is how many tiles have cracked.
-pub fn lesson_of_cracks(carving: Carving, conclusion: Conclusion?, cracks: Size) -> Text {
+pub fn upshot_of_cracks(carving: Carving, conclusion: Conclusion?, cracks: Size) -> Text {
   some(Conclusion { tile, verdict, is_firm, .. }) = conclusion
     else return "It took no guess to crack the wall, so one of your firm marks must be wrong."
 
@@ -49,6 +49,6 @@ pub fn lesson_of_cracks(carving: Carving, conclusion: Conclusion?, cracks: Size)
   "{evidence} refutes your guess that {judged(carving, [tile], verdict.opposite())}{proviso}."
 }
 
-pub fn offer_of(carving: Carving, conclusion: Conclusion) -> Text {
+pub fn conclusion_label(carving: Carving, conclusion: Conclusion) -> Text {
   "So {judged(carving, [conclusion.tile], conclusion.verdict)}"
 }

@@ -16,7 +16,7 @@ pub fn tell(wall: Wall, marks: [Verdict?], beats_told: Size) -> Telling {
   claim never panics except ["deep recursion"]
   claim result.advice == if beats_told == 0 { none } else { hint_for(wall, marks) }
 
-  // The beats come in order, and the conclusion waits for the last of them.
+  // The beats come in order, and her summing up waits for the last of them.
   claim if result.advice is some(:argument(argument)) {
     beats = walk_through(argument, wall.carving, marks)
     result.told == beats[..min(beats_told, beats.size)]
@@ -41,7 +41,7 @@ pub fn tell(wall: Wall, marks: [Verdict?], beats_told: Size) -> Telling {
 pub fn Telling.mark_on_click(self, marks: [Verdict?], tile: Tile) -> Verdict? {
   require tile < marks.size
 
-  // A click takes a tile round its states, unless a hint has reached its conclusion about it.
+  // A click takes a tile round its states, unless a hint has settled it.
   claim (@is_finished and @advice is some(:argument(argument)) and argument.tile == tile)
     or result == mark_after(marks[tile])
 

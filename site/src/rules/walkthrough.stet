@@ -105,7 +105,8 @@ pub fn walk_through(argument: Argument, carving: Carving, marks: [Verdict?]) -> 
   beats
 }
 
-pub fn conclusion(argument: Argument, carving: Carving) -> Text {
+// What she says after the last beat.
+pub fn summing_up(argument: Argument, carving: Carving) -> Text {
   "That’s a contradiction, so {judged(carving, [argument.tile], argument.supposed.opposite())}."
 }
 

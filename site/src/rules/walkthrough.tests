@@ -11,7 +11,7 @@ test "a walkthrough gives the reason for each step, and ends in the contradictio
   ]
   expect beats.flat_map(beat => beat.chalked) == [(2, :honest), (1, :lie), (3, :honest)]
   expect beats.map(beat => beat.speaker) == [1, 1, 2, 3]
-  expect conclusion(argument, fair_sample()) == "That’s a contradiction, so A2 lies."
+  expect summing_up(argument, fair_sample()) == "That’s a contradiction, so A2 lies."
 }
 
 test "one step can settle several tiles" {

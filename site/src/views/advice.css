@@ -29,7 +29,7 @@ li::before {
 
 .latest { color: inherit; }
 .broken::before { content: "!"; background: var(--ember); }
-.conclusion { font-weight: 700; }
+.summing-up { font-weight: 700; }
 
 /* A phone drops the middle beats, which the wall shows anyway. They must still be counted. */
 @media (max-width: 560px) {

@@ -5,7 +5,7 @@ import ../rules/argument { Argument }
 import ../rules/grid { Tile }
 import ../rules/hint { Hint }
 import ../rules/narration { labels_of }
-import ../rules/walkthrough { conclusion }
+import ../rules/walkthrough { summing_up }
 import ./prose { Prose }
 
 pub view Advice(hint: Hint) {
@@ -50,7 +50,7 @@ view Walkthrough(argument: Argument) {
     }
   </ol>
   if lesson.is_finished {
-    <p class="conclusion">{conclusion(argument, game.wall.carving)}</p>
+    <p class="summing-up">{summing_up(argument, game.wall.carving)}</p>
   } else if lesson.told is [opening] {
     <p class="aside">
       "Now read {game.wall.carving.grid.label(opening.speaker)}. Can you see where this leads?"

@@ -2,7 +2,7 @@
 import viewport
 import ../chalk
 import ../game
-import ../rules/remarks { lesson_of_cracks, offer_of }
+import ../rules/remarks { conclusion_label, upshot_of_cracks }
 import ./cracks { Cracks }
 import ./prose { Prose }
 
@@ -34,7 +34,7 @@ pub view Supposing() {
     }
     if game.cracked.size > 0 {
       <Cracks/>
-      <p class="upshot">{lesson_of_cracks(carving, chalk.conclusion, game.cracked.size)}</p>
+      <p class="upshot">{upshot_of_cracks(carving, chalk.conclusion, game.cracked.size)}</p>
     }
   </div>
   <footer class.crowded={game.tried is not none}>
@@ -46,7 +46,9 @@ pub view Supposing() {
     <button disabled={game.board.chalked.is_empty()} on.click={game.keep_chalk()}>"Keep it"</button>
     <button class.primary={chalk.conclusion is none} on.click={game.rub_out()}>"Rub it out"</button>
     if chalk.conclusion is some(conclusion) {
-      <button class="primary offer" on.click={game.conclude()}>{offer_of(carving, conclusion)}</button>
+      <button class="primary conclude" on.click={game.conclude()}>
+        {conclusion_label(carving, conclusion)}
+      </button>
     }
   </footer>
 }

@@ -95,7 +95,7 @@ test "on a phone, a mark is taken back with the largest wall and every button in
   expect tab.bounding_boxes(css(".stone")) == places
 }
 
-test "in any window, the offer to take back fits beside her longest conclusion, and moves no tile" {
+test "in any window, “Take back” fits beside her longest conclusion, and moves no tile" {
   set_time_limit(120s)
   (width, height) = each((320, 568), (360, 640), (844, 390), (932, 430), (870, 520), (1280, 800))
   tab = open_on_phone("hour-2", width, height)
@@ -107,7 +107,7 @@ test "in any window, the offer to take back fits beside her longest conclusion, 
   for key in ["right", "right"] { tab.press(key) }
   places = tab.bounding_boxes(css(".stone"))
   tab.press("t")
-  expect tab.texts(css(".take-back, .offer")) == ["Take back C1", "So A2 is honest"]
+  expect tab.texts(css(".take-back, .conclude")) == ["Take back C1", "So A2 is honest"]
   expect are_buttons_in_view(tab, width, height) and tab.bounding_boxes(css(".stone")) == places
   expect not tab.overflows_horizontally(css(".speech footer"))
   expect tab.bounding_boxes(css(".speech button")).all(button => button.height <= 44.0)
