@@ -1,8 +1,8 @@
 // An argument by contradiction, and the proved check that decides whether one is valid.
 import ./carving { Carving }
 import ./grid { Tile }
-import ./inference { Finding, consult }
-import ./verdict { Verdict, completes }
+import ./inference { Finding, consult, is_cracked }
+import ./verdict { Verdict, completes, with_mark }
 
 // Suppose that `tile` has the verdict `supposed`, and follow what each of `steps` says in turn.
 // Then the mark on `breaks_at` can't stand, so `tile` must have the opposite verdict.
@@ -92,8 +92,7 @@ pub fn Argument.is_valid(self, carving: Carving, marks: [Verdict?]) -> Bool {
   claim if result { rules_out(self, carving, marks) }
   claim if holds_up(self, carving, marks) { result }
 
-  var supposed: List<Verdict?> = copy marks
-  supposed[@tile] = @supposed
+  var supposed = with_mark(marks, @tile, @supposed)
   spec start = supposed
   for done, speaker in @steps {
     // A reading that fit the supposition would fit every step, and so the contradiction too.
@@ -105,7 +104,7 @@ pub fn Argument.is_valid(self, carving: Carving, marks: [Verdict?]) -> Bool {
     follow(carving, edit supposed, speaker)
   }
 
-  consult(carving, supposed, @breaks_at) == :contradiction
+  is_cracked(carving, supposed, @breaks_at)
 }
 
 // What the argument supposes is false in every reading that's still possible.

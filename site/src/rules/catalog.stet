@@ -9,7 +9,8 @@ fn recipe(columns: Side, rows: Side, words: Vocabulary, steps: StepLimit, effort
   Recipe { grid: Grid { columns, rows }, vocabulary: words, max_steps: steps, effort }
 }
 
-// The night has a wall for each hour, and each is a little harder than the last.
+// The night has a wall for each hour. No recipe asks for less than the one before it, but `effort`
+// is only a floor, so the sixth hour's hints take nine steps in all, and the seventh's take seven.
 pub table Hour | ordinal: Str | seed: Int | recipe: Recipe {
   first        | "First"      | 2         | recipe(2, 2, :plain, steps: 0, effort: 0)
   second       | "Second"     | 8         | recipe(3, 2, :plain, steps: 1, effort: 1)

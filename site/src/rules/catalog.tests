@@ -1,5 +1,6 @@
 import ./pins { fingerprint, pinned_walls }
 import ./samples { all_readings, reading_of, words_agree_with }
+import ./wall { reason_out }
 
 fn wall_called(code: Str) -> Wall { (Choice.from_code(code) else panic("no such wall")).wall() }
 
@@ -89,4 +90,18 @@ test "the hours have the words that the sphinx introduces there" {
   ] {
     expect sentences(wall_called(code)).any(sentence => sentence.contains(word))
   }
+}
+
+test "no hour's recipe asks for less than the last, though its hints may take fewer steps" {
+  for at in 1..Hour.all.size {
+    (last, next) = (Hour.all[at - 1].recipe, Hour.all[at].recipe)
+    expect last.grid.size() <= next.grid.size() and Int(last.vocabulary) <= Int(next.vocabulary)
+    expect last.max_steps <= next.max_steps and last.effort <= next.effort
+  }
+
+  expect steps_to_solve("hour-6") == 9 and steps_to_solve("hour-7") == 7
+}
+
+fn steps_to_solve(code: Str) -> Int {
+  reason_out(wall_called(code).carving, 4).arguments.sum(argument => argument.steps.size)
 }

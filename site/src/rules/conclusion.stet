@@ -3,7 +3,7 @@
 import ./board { Board, has_sound_conclusions, is_right_up_to, loses_no_firm_mark, marks_up_to }
 import ./carving { Carving }
 import ./grid { Tile }
-import ./inference { consult, is_contradicted }
+import ./inference { is_contradicted, is_cracked }
 import ./supposition { is_guess, only_guesses_go_wrong, standing_of }
 import ./verdict { Verdict }
 
@@ -33,7 +33,7 @@ fn chalk_at_first_crack(carving: Carving, board: Board) -> Size? {
   for count in 0..=board.chalked.size {
     marks = board.marks_by(count)
     for tile in 0..marks.size {
-      if consult(carving, marks, tile) == :contradiction { return count }
+      if is_cracked(carving, marks, tile) { return count }
     }
   }
 

@@ -89,6 +89,13 @@ pub fn consult(carving: Carving, marks: [Verdict?], speaker: Tile) -> Finding {
   weigh(inscription, marks[speaker], fewest, most)
 }
 
+pub fn is_cracked(carving: Carving, marks: [Verdict?], tile: Tile) -> Bool {
+  require tile < marks.size and marks.size == carving.size()
+  claim result == is_contradicted(carving, marks, tile)
+
+  consult(carving, marks, tile) == :contradiction
+}
+
 // What follows for a speaker with this mark, if it names from `fewest` to `most` lies.
 fn weigh(inscription: Inscription, own_mark: Verdict?, fewest: Int, most: Int) -> Finding {
   require 0 <= fewest <= most

@@ -1,6 +1,6 @@
 // Judges the player's marks.
 import ./grid { Tile }
-import ./inference { consult, is_contradicted }
+import ./inference { is_contradicted, is_cracked }
 import ./verdict { Verdict, completes }
 import ./wall { Wall }
 
@@ -46,7 +46,8 @@ pub fn cracked_tiles(wall: Wall, marks: [Verdict?]) -> List<Tile> {
 
   var cracked = List<Tile>()
   for tile in 0..marks.size {
-    if is_cracked(wall, marks, tile) { cracked.push(tile) }
+    proof what_a_crack_means(wall, marks, tile)
+    if is_cracked(wall.carving, marks, tile) { cracked.push(tile) }
   }
 
   cracked
@@ -63,18 +64,20 @@ spec fn is_near_a_mistake(wall: Wall, marks: [Verdict?], tile: Tile) -> Bool {
     or any named in wall.carving.inscriptions[tile].named { is_mistake(wall, marks, named) }
 }
 
-fn is_cracked(wall: Wall, marks: [Verdict?], tile: Tile) -> Bool {
+// A crack is near a mistake, and on a finished wall it's just a tile that's wrongly shaded.
+proof fn what_a_crack_means(wall: Wall, marks: [Verdict?], tile: Tile) {
   require tile < marks.size and marks.size == wall.carving.size()
-  claim result == is_contradicted(wall.carving, marks, tile)
-  claim if result { is_near_a_mistake(wall, marks, tile) }
+
+  spec has_cracked = is_cracked(wall.carving, marks, tile)
+  claim if has_cracked { is_near_a_mistake(wall, marks, tile) }
   claim every reading: List<Verdict> {
-    if spells_out(marks, reading) { result == not wall.carving.is_shaded_rightly(tile, reading) }
+    if spells_out(marks, reading) {
+      has_cracked == not wall.carving.is_shaded_rightly(tile, reading)
+    }
   }
 
   // With no mistake nearby, filling the open tiles from the solution would satisfy this tile.
   spec filled = range_list(0, marks.size).map(other => marks[other] else wall.solution[other])
   prove completes(filled, marks)
   prove is_near_a_mistake(wall, marks, tile) or wall.carving.is_shaded_rightly(tile, filled)
-
-  consult(wall.carving, marks, tile) == :contradiction
 }

@@ -1,8 +1,8 @@
 // Whether one mark follows from some others, and which tile's words make it so.
 import ./carving { Carving }
 import ./grid { Tile }
-import ./inference { consult, is_contradicted }
-import ./verdict { Verdict, completes }
+import ./inference { is_contradicted, is_cracked }
+import ./verdict { Verdict, completes, with_mark }
 
 // The tile has no way to fit its words, however the open tiles are marked. It may be open itself.
 spec fn cannot_fit(carving: Carving, marks: [Verdict?], tile: Tile) -> Bool {
@@ -59,7 +59,7 @@ pub fn reason_for(carving: Carving, marks: [Verdict?], tile: Tile, verdict: Verd
   doubted = with_mark(marks, tile, verdict.opposite())
   for speaker, inscription in carving.inscriptions {
     is_concerned = speaker == tile or inscription.named.has(tile)
-    if not is_concerned or consult(carving, marks, speaker) == :contradiction { continue }
+    if not is_concerned or is_cracked(carving, marks, speaker) { continue }
     if has_no_fit(carving, doubted, speaker) { return speaker }
   }
 
@@ -70,16 +70,7 @@ fn has_no_fit(carving: Carving, marks: [Verdict?], tile: Tile) -> Bool {
   require tile < marks.size and marks.size == carving.size()
   claim result == cannot_fit(carving, marks, tile)
 
-  if marks[tile] is not none { return consult(carving, marks, tile) == :contradiction }
-  consult(carving, with_mark(marks, tile, :honest), tile) == :contradiction
-    and consult(carving, with_mark(marks, tile, :lie), tile) == :contradiction
-}
-
-fn with_mark(marks: [Verdict?], tile: Tile, verdict: Verdict) -> List<Verdict?> {
-  require tile < marks.size
-  claim result == marks.with_item_at(tile, verdict)
-
-  var changed: List<Verdict?> = copy marks
-  changed[tile] = verdict
-  changed
+  if marks[tile] is not none { return is_cracked(carving, marks, tile) }
+  is_cracked(carving, with_mark(marks, tile, :honest), tile)
+    and is_cracked(carving, with_mark(marks, tile, :lie), tile)
 }

@@ -5,7 +5,7 @@ import ./carving { Carving }
 import ./grid { Tile }
 import ./inference { consult }
 import ./solvable { can_refute, can_settle, has_argument }
-import ./verdict { Verdict }
+import ./verdict { Verdict, with_mark }
 
 // An argument that holds up and is as short as any, or none if `max_steps` steps settle no tile.
 spec fn is_shortest(
@@ -44,8 +44,7 @@ fn propose(carving: Carving, marks: [Verdict?], max_steps: Size) -> Argument? {
 
       if mark is not none { continue }
       for supposed in Verdict.all {
-        var trial: List<Verdict?> = copy marks
-        trial[tile] = supposed
+        trial = with_mark(marks, tile, supposed)
         var steps = path_to_contradiction(carving, trial, step_count) else continue
         breaks_at = steps.pop() else panic("a path ends with the tile that's contradicted")
         return Argument { tile, supposed, steps, breaks_at }

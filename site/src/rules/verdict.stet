@@ -13,6 +13,15 @@ pub fn Verdict.opposite(self) -> Verdict {
   if self == :honest { :lie } else { :honest }
 }
 
+pub fn with_mark(marks: [Verdict?], tile: Tile, verdict: Verdict) -> List<Verdict?> {
+  require tile < marks.size
+  claim result == marks.with_item_at(tile, verdict)
+
+  var changed: List<Verdict?> = copy marks
+  changed[tile] = verdict
+  changed
+}
+
 // Whether the reading is one way to finish these marks.
 pub fn completes(reading: [Verdict], marks: [Verdict?]) -> Bool {
   reading.size == marks.size

@@ -4,7 +4,7 @@ import ./carving { Carving }
 import ./grid { Tile }
 import ./inference { consult, is_contradicted }
 import ./narration { judged, quoted }
-import ./verdict { Verdict, completes, extends }
+import ./verdict { Verdict, completes, extends, with_mark }
 
 // `gist` stands in for `text` once the beat has passed. `chalked` has the marks that it supposes.
 pub data Beat { text: Text, gist: Text, speaker: Tile, chalked: List<(Tile, Verdict)> }
@@ -79,8 +79,7 @@ pub fn walk_through(argument: Argument, carving: Carving, marks: [Verdict?]) -> 
   claim chalks_only_open_tiles(result, marks)
 
   Argument { tile, supposed, steps, breaks_at } = argument
-  var trial: List<Verdict?> = copy marks
-  trial[tile] = supposed
+  var trial = with_mark(marks, tile, supposed)
 
   // The opening lights up the first statement that the argument uses, as a nudge.
   lead = steps.first() else breaks_at
