@@ -1,4 +1,5 @@
 @import "stet/look";
+@import "./narrow.css";
 
 @palette { color: #e9b949 }
 
@@ -11,11 +12,6 @@
   --ember: #e5391f;
   --papyrus: #fbf0d5;
   --night: #12102b;
-
-  /* The height of the dock on a narrow screen, and of all the wall but its rows of tiles. */
-  --smallest-dock: 176px;
-  --largest-dock: 290px;
-  --wall-trim: 160px;
 }
 
 body { background: var(--night); }
@@ -64,11 +60,6 @@ dialog h2 { color: var(--gold); font: 700 1.4rem var(--font-heading); }
 .speech :is(button, .button):hover { background: #0000000f; }
 .speech footer .primary { flex: 1; border-color: var(--lapis); background: var(--lapis); color: #fff; }
 .speech footer .primary:hover { background: #3558b0; }
-
-@media (max-width: 560px) {
-  :root { --wall-trim: 124px; }
-  .speech { gap: 6px; padding: 12px 14px; font-size: 1rem; }
-}
 
 @media (prefers-reduced-motion: reduce) {
   *, ::before, ::after { animation: none !important; transition: none !important; }

@@ -30,8 +30,3 @@ li::before {
 .latest { color: inherit; }
 .broken::before { content: "!"; background: var(--ember); }
 .summing-up { font-weight: 700; }
-
-/* A phone drops the middle beats, which the wall shows anyway. They must still be counted. */
-@media (max-width: 560px) {
-  li:not(:first-child, .latest) { position: absolute; visibility: hidden; }
-}

@@ -6,19 +6,15 @@ import ../rules/grid { Tile }
 import ../rules/hint { Hint }
 import ../rules/narration { labels_of }
 import ../rules/walkthrough { summing_up }
+import ./narrow
 import ./prose { Prose }
 
 pub view Advice(hint: Hint) {
-  // On a narrow screen the hint is under the wall. Left to itself, the browser would scroll its
-  // button to the middle of the window, so this starts from the top and goes no further than it
-  // must.
+  // On a narrow screen the hint is under the wall, and has to be read beside it.
   task keep_wall_in_view {
     restart on lesson.told.size
 
-    if not Window.matches_media("(max-width: 860px)") { return }
-    await next_draw()
-    Window.scroll("html", 0, 0)
-    Window.scroll_into_view("speech")
+    await narrow.scroll_down_to("speech")
   }
 
   match hint {

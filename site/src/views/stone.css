@@ -136,17 +136,3 @@
   margin-bottom: 0.3em;
   text-wrap: balance;
 }
-
-/* The arrows bring a tile out from under the dock, and it stays still under a finger. */
-@media (max-width: 860px) {
-  :global(.supposing) .stone { scroll-margin-bottom: var(--smallest-dock); animation: none; }
-  :global(.supposing) .stone:active { translate: none; }
-}
-
-@media (max-width: 560px) {
-  .stone { --margin: calc(var(--tile-width) * 0.065); }
-  .chalked :global(.plan) { visibility: hidden; }
-  .heading { padding-inline: 2px; }
-  .verdict { display: none; }
-  .chalk-number { inset: 0 0 auto auto; z-index: 1; }
-}

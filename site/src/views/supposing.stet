@@ -4,20 +4,18 @@ import ../chalk
 import ../game
 import ../rules/remarks { conclusion_label, upshot_of_cracks }
 import ./cracks { Cracks }
+import ./narrow
 import ./prose { Prose }
 
 live window_width = viewport.width
 
 pub view Supposing() {
-  // On a narrow screen the tools and the bubble cover the foot of the window. This clears the wall
-  // of them once, and never as the player chalks.
-  task bring_wall_into_view {
+  // On a narrow screen the dock covers the foot of the window. This scrolls the wall clear of it
+  // once, and never as the player chalks.
+  task clear_wall_of_dock {
     restart on game.choice, @window_width
 
-    if not Window.matches_media("(max-width: 860px)") { return }
-    await next_draw()
-    Window.scroll("html", 0, 0)
-    Window.scroll_into_view("masonry")
+    await narrow.scroll_down_to("masonry")
   }
 
   carving = game.wall.carving

@@ -82,28 +82,3 @@ h2 {
   .for-mouse { display: none; }
   .for-touch { display: inline; }
 }
-
-@media (max-width: 860px) {
-  .temple {
-    --tile-width: min(170px, (100cqw - 2 * var(--edge) - 28px) / var(--columns) - var(--joint));
-    --tile-height: min(var(--tile-width), 50dvh / var(--rows));
-  }
-
-  /* The plinth is scrolled clear of the dock if there's room, and the first row is never lost. */
-  .masonry { scroll-margin-block: -22px calc(var(--largest-dock) + 62px); }
-}
-
-@media (max-width: 560px) {
-  .temple {
-    --edge: 17px;
-    --joint: 4px;
-    --tile-height: min(var(--tile-width), 100px);
-    --tile-width: min(180px, (100cqw - var(--edge) - 6px) / var(--columns) - var(--joint));
-  }
-  .cornice { height: 46px; border-block-width: 4px; clip-path: none; }
-  .cornice, .plinth { margin-inline: 0; }
-  .masonry { padding: 0 6px 8px 0; }
-  .plinth { height: 52px; font-size: 0.75rem; }
-  .plinth b { font-size: 0.95rem; }
-  h2 { font-size: 0.8rem; }
-}

@@ -3,10 +3,3 @@ button { flex: 1; min-height: 44px; padding-inline: 6px; }
 button:not(.primary) { border: 1px solid #ffffff30; background: #1c1945; }
 button:not(.primary):enabled:hover { background: #2e2968; }
 button.icon { flex: 0 1 44px; }
-
-/* On a narrow screen the tools stay next to the wall, where the bubble can't push them about.
-   They make way for a hint, which has to be read beside the wall. */
-@media (max-width: 860px) {
-  .tools { order: -1; }
-  .tools.behind-hint { display: none; }
-}
