@@ -12,6 +12,15 @@
   --ember: #e5391f;
   --papyrus: #fbf0d5;
   --night: #12102b;
+
+  /* Heights that a view draws by, and that narrow.css adds up to place the dock. */
+  --cornice-height: 62px;
+  --letters-height: 22px;
+  --masonry-foot: 14px;
+  --full-plinth-height: 62px;
+  --plinth-height: var(--full-plinth-height);
+  --tool-height: 44px;
+  --above-footer: 2px;
 }
 
 body { background: var(--night); }
@@ -46,7 +55,7 @@ dialog h2 { color: var(--gold); font: 700 1.4rem var(--font-heading); }
 .speech h2 { margin: 0; font: 700 1.25rem / 1.2 var(--font-heading); }
 .speech p { margin: 0; }
 .speech .aside { color: #6b5538; font-style: italic; }
-.speech footer { display: flex; flex-wrap: wrap; gap: 6px; margin-top: 2px; }
+.speech footer { display: flex; flex-wrap: wrap; gap: 6px; margin-top: var(--above-footer); }
 .speech:focus-visible { outline: none; }
 
 .speech :is(button, .button) {

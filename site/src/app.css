@@ -33,13 +33,17 @@ aside {
 /* While the player supposes, the sphinx's words come and go, and mustn't move the wall. So her side
    of the page takes its height from the window alone, and sticks to the window's foot. */
 .supposing aside {
+  /* It also fits under the masthead at its tallest, which is two rows on a touch screen. */
+  --tallest-masthead: 96px;
+  --space-above: 6px;
+  --space-below: 8px;
   position: sticky;
-  bottom: 8px;
+  bottom: var(--space-below);
   z-index: 3;
   contain: size;
   align-self: end;
   height: 100%;
-  max-height: calc(100dvh - 110px);
+  max-height: calc(100dvh - var(--tallest-masthead) - var(--space-above) - var(--space-below));
 }
 
 .supposing :global(.speech) { grid-template-rows: minmax(0, 1fr) auto; min-height: 0; }

@@ -16,7 +16,7 @@
 .cornice {
   display: grid;
   place-items: center;
-  height: 62px;
+  height: var(--cornice-height);
   margin-inline: -14px;
   border-block: 7px solid #d9b77e;
   background:
@@ -47,9 +47,9 @@ h2 {
 .masonry {
   display: grid;
   grid-template-columns: calc(var(--edge) - var(--joint)) repeat(var(--columns), var(--tile-width));
-  grid-template-rows: 22px repeat(var(--rows), minmax(var(--tile-height), auto));
+  grid-template-rows: var(--letters-height) repeat(var(--rows), minmax(var(--tile-height), auto));
   gap: var(--joint);
-  padding: 4px var(--edge) 14px 0;
+  padding: 4px var(--edge) var(--masonry-foot) 0;
   background: radial-gradient(at 50% 100%, #8d6a41, #60452c);
   box-shadow: inset 0 8px 10px -6px #0009, 0 0 60px #0007;
 }
@@ -63,7 +63,7 @@ h2 {
 .plinth {
   display: grid;
   place-content: center;
-  height: 62px;
+  height: var(--plinth-height);
   margin: 0 -14px;
   padding-inline: 8px;
   font-size: 0.85rem;
