@@ -1,5 +1,5 @@
-import test_tabs { css, open_blank_tab, open_tab }
-import ./player { enter_marks, is_won, shown_marks, stone }
+import test_tabs { css, open_tab }
+import ./player { enter_marks, is_won, open_for, shown_marks, stone }
 
 with test_tabs
 
@@ -57,9 +57,7 @@ test "a tile's thumbnail fills in the tiles that it names" {
 }
 
 test "a finger's first tap shows what a tile means, and its second marks it" {
-  tab = open_blank_tab()
-  tab.add_touch_screen()
-  tab.visit("/")
+  tab = open_for(:finger, "hour-1")
   tab.tap(stone("B1"))
   expect tab.texts(css(".named .label")) == ["B2"] and shown_marks(tab) == "...."
   tab.tap(stone("B1"))

@@ -1,5 +1,5 @@
 import test_tabs { BrowserTab, css, open_tab }
-import ./player { chalk, enter_marks, guesses, is_won, shown_marks, stone }
+import ./player { enter_marks, guesses, is_won, mark_in_turn, shown_marks, stone }
 
 with test_tabs
 
@@ -7,7 +7,7 @@ fn suppose_on(code: Str, firm: Str, marks: Str) -> BrowserTab {
   tab = open_tab("/?wall={code}")
   enter_marks(tab, firm)
   tab.click("Suppose")
-  chalk(tab, marks)
+  mark_in_turn(tab, marks)
   tab
 }
 
@@ -57,7 +57,7 @@ test "a guess is named so before its crack, and every change is judged afresh" {
   expect tab.name_of(stone("B2"))
     == "B2, honest, in chalk, a guess, cracked: My row holds only lies."
   tab.click(stone("B2"))
-  chalk(tab, "A1H A2H")
+  mark_in_turn(tab, "A1H A2H")
   expect guesses(tab) == ["A1"]
   tab.right_click(stone("A1"))
   expect shown_marks(tab) == "L..HL." and guesses(tab) == ["A1", "A2"]
@@ -74,7 +74,7 @@ test "the only guess before a crack is refuted, and its opposite made firm in on
   tab = suppose_on("hour-2", "", "B1H A1H C2H A2H")
   expect tab.texts(css(".cracked .label")) == ["A2"] and conclusions(tab) == ["So B1 lies"]
   expect tab.is_visible("That refutes your guess that B1 is honest.")
-  chalk(tab, "C1L")
+  mark_in_turn(tab, "C1L")
   expect guesses(tab) == ["B1", "C1"] and conclusions(tab) == ["So B1 lies"]
   expect tab.is_visible("The earliest crack refutes your guess that B1 is honest.")
 
@@ -123,7 +123,7 @@ test "a second conclusion refutes the guess that the first one rested on" {
   expect guesses(tab) == ["A1", "C1"] and tab.texts(css(".cracked .label")) == ["C1"]
   tab.click("So C1 lies")
   expect shown_marks(tab) == "L.L..." and numbers(tab) == "1 A1 2 C1"
-  chalk(tab, "A2L C2L B2L")
+  mark_in_turn(tab, "A2L C2L B2L")
   expect guesses(tab) == ["A1"]
   tab.click("So A1 is honest")
   expect shown_marks(tab) == "H....." and numbers(tab) == "" and not is_supposing(tab)
@@ -149,7 +149,7 @@ test "no guess is refuted by a crack that the firm marks had already made" {
 test "a tile that earlier chalk has cracked is no reason, and she takes the next if there is one" {
   tab = suppose_on("hour-2", "", "A1H C2H A2H")
   expect said_of_chalk(tab).starts_with("It follows that A2 is honest. A1 is honest,")
-  chalk(tab, "B2H")
+  mark_in_turn(tab, "B2H")
   expect said_of_chalk(tab) == "It’s a guess that B2 is honest. No tile forces that."
   expect guesses(tab) == ["A1", "B2", "C2"] and numbers(tab) == "1 A1 3 A2 4 B2 2 C2"
   expect conclusions(tab) == ["So C2 lies"]
@@ -241,7 +241,7 @@ test "when nothing follows, she answers a right guess and a wrong one in the sam
   expect shown_marks(tab) == "HLHH....." and said_of_chalk(tab) == dead_end
 
   tab.press_in(stone("A2"), "backspace")
-  chalk(tab, "B2H")
+  mark_in_turn(tab, "B2H")
   expect not tab.is_visible(dead_end)
   tab.click("Hint")
   expect shown_marks(tab) == "HLH.H...." and tab.texts(css(".speech")) == answer
@@ -288,7 +288,7 @@ test "Backspace takes back a firm mark, and the chalk is judged by those that ar
   expect said_of_chalk(tab).starts_with("It follows that A2 is honest.")
   erase(tab, "A1")
   expect shown_marks(tab) == ".L.H.." and guesses(tab) == ["A2"] and numbers(tab) == "1 A2"
-  chalk(tab, "A1H")
+  mark_in_turn(tab, "A1H")
   expect numbers(tab) == "2 A1 1 A2" and guesses(tab) == ["A2"]
   expect said_of_chalk(tab).starts_with("It follows that A1 is honest.")
 }
@@ -356,7 +356,7 @@ test "she offers to take back only the firm tile that was last tried, and shows 
   expect not tab.screen().contains("Chalk only goes on open tiles")
   tab.click(stone("C1"))
   expect take_backs(tab) == ["Take back C1"]
-  chalk(tab, "A1H")
+  mark_in_turn(tab, "A1H")
   expect shown_marks(tab) == "HHL..." and numbers(tab) == "1 A1" and take_backs(tab).is_empty()
 }
 
@@ -418,7 +418,7 @@ test "“Take back” is left behind with its wall, even for a smaller one that'
 test "starting over ends a supposition, and Undo brings it back with its guesses" {
   tab = suppose_on("hour-2", "", "")
   expect tab.is_disabled("Keep it") and tab.is_disabled("Start over")
-  chalk(tab, "A1H C2H")
+  mark_in_turn(tab, "A1H C2H")
   tab.click("Start over")
   expect shown_marks(tab) == "......" and not is_supposing(tab)
   tab.click("Undo")

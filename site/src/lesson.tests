@@ -1,6 +1,6 @@
 import random
-import test_tabs { BrowserTab, css, open_blank_tab, open_tab }
-import ./player { enter_marks, is_won, shown_marks, stone }
+import test_tabs { BrowserTab, css, open_tab }
+import ./player { enter_marks, is_won, open_for, shown_marks, stone }
 
 with test_tabs
 
@@ -33,9 +33,7 @@ test "a click on the tile that a hint has settled takes its advice, as one move"
 }
 
 test "a finger's first tap on that tile leaves the hint open, and its second takes the advice" {
-  tab = open_blank_tab()
-  tab.add_touch_screen()
-  tab.visit("/")
+  tab = open_for(:finger, "hour-1")
   for target in ["Hint", "And then?", stone("A2")] { tab.tap(target) }
   expect tab.is_visible("Mark A2")
   tab.tap(stone("A2"))

@@ -1,5 +1,17 @@
 // Helpers with which the page tests play.
-import test_tabs { BrowserTab, css }
+import test_tabs { BrowserTab, css, open_blank_tab, wait }
+
+// What the player presses with.
+pub type Pointer = mouse | finger
+
+// For a finger, the device has a touch screen, which makes the page's buttons larger.
+pub fn open_for(pointer: Pointer, code: Str, width: Int = 1280, height: Int = 800) -> BrowserTab {
+  tab = open_blank_tab()
+  if pointer == :finger { tab.add_touch_screen() }
+  tab.resize(width, height)
+  tab.visit("/?wall={code}")
+  tab
+}
 
 pub fn stone(label: Str) -> Text { css(".stone[aria-label^='{label},']") }
 
@@ -30,9 +42,32 @@ pub fn notices(tab: BrowserTab) -> List<Text> {
 }
 
 // Gives open tiles these marks in turn, written as in "B1H A1L".
-pub fn chalk(tab: BrowserTab, marks: Str) {
+pub fn mark_in_turn(tab: BrowserTab, marks: Str, pointer: Pointer = :mouse) {
   for word in marks.words() {
-    if word[2] == 'H' { tab.click(stone(word[..2])) } else { tab.right_click(stone(word[..2])) }
+    (tile, is_honest) = (stone(word[..2]), word[2] == 'H')
+    match pointer {
+      :mouse => if is_honest { tab.click(tile) } else { tab.right_click(tile) }
+      // A tile's first tap only reads it.
+      :finger => for _ in 0..if is_honest { 2 } else { 3 } { tab.tap(tile) }
+    }
+  }
+}
+
+// Presses a button this far down its height, after a pause that makes it no double press.
+pub fn press_at(tab: BrowserTab, button: Str, depth: F64, pointer: Pointer) {
+  wait(1s)
+  box = tab.bounding_box(button)
+  (x, y) = (box.width / 2.0, box.height * depth)
+  match pointer {
+    :mouse => {
+      tab.point_at(button, x, y)
+      tab.pointer_down()
+      tab.pointer_up()
+    }
+    :finger => {
+      tab.finger_down(button, x, y)
+      tab.finger_up()
+    }
   }
 }
 

@@ -1,13 +1,7 @@
-import test_tabs { BrowserTab, css, open_tab }
-import ../player { enter_marks, is_won }
+import test_tabs { BrowserTab, css }
+import ../player { enter_marks, is_won, open_for }
 
 with test_tabs
-
-fn open_on_phone(code: Str) -> BrowserTab {
-  tab = open_tab("/?wall={code}")
-  tab.resize(390, 750)
-  tab
-}
 
 // All of the hint and every row are in view, and nothing is scrolled away for what's under the
 // hint.
@@ -20,7 +14,7 @@ fn check_view(tab: BrowserTab) {
 
 test "on a phone, every beat of every hint leaves the largest wall in view" {
   set_time_limit(120s)
-  tab = open_on_phone("hour-12")
+  tab = open_for(:mouse, "hour-12", width: 390, height: 750)
   while not is_won(tab) {
     tab.press("h")
     if tab.count(css(".beats")) > 0 { check_view(tab) }
@@ -29,7 +23,7 @@ test "on a phone, every beat of every hint leaves the largest wall in view" {
 
 test "a hint's buttons scroll the page no further than they must, whatever the size of the wall" {
   set_time_limit(120s)
-  tab = open_on_phone(each("hour-1", "hour-8", "hour-12"))
+  tab = open_for(:mouse, each("hour-1", "hour-8", "hour-12"), width: 390, height: 750)
   for button in ["Hint", "And then?", "Back"] {
     tab.click(button)
     check_view(tab)

@@ -1,16 +1,8 @@
 import random
-import test_tabs { BrowserTab, css, open_blank_tab, role, wait }
-import ../player { shown_marks, stone }
+import test_tabs { BrowserTab, css, role }
+import ../player { mark_in_turn, open_for, press_at, shown_marks, stone }
 
 with test_tabs
-
-fn open_on_phone(code: Str, width: Int, height: Int) -> BrowserTab {
-  tab = open_blank_tab()
-  tab.add_touch_screen()
-  tab.resize(width, height)
-  tab.visit("/?wall={code}")
-  tab
-}
 
 fn are_buttons_in_view(tab: BrowserTab, width: Int, height: Int) -> Bool {
   buttons = tab.bounding_boxes(css(".speech button, .tools button"))
@@ -31,7 +23,7 @@ fn is_wall_in_view(tab: BrowserTab) -> Bool {
 
 test "on a phone, the largest wall and her buttons stay in view, and no tile moves" {
   set_time_limit(120s)
-  tab = open_on_phone("hour-12", 390, 750)
+  tab = open_for(:finger, "hour-12", width: 390, height: 750)
   tab.tap("Suppose")
   places = tab.bounding_boxes(css(".stone"))
   for _ in 0..2 { tab.tap(stone("C2")) }
@@ -58,7 +50,7 @@ test "in any window, her buttons stay in view and the wall stays still, whatever
     ("hour-8", 932, 430),
     ("hour-2", 870, 520),
   )
-  tab = open_on_phone(code, width, height)
+  tab = open_for(:finger, code, width: width, height: height)
   tab.set_reduced_motion(true)
   tab.tap("Suppose")
   tab.press("right")
@@ -74,7 +66,7 @@ test "in any window, her buttons stay in view and the wall stays still, whatever
 
 test "on a phone, a mark is taken back with the largest wall and every button in view" {
   set_time_limit(120s)
-  tab = open_on_phone("hour-12", 390, 750)
+  tab = open_for(:finger, "hour-12", width: 390, height: 750)
   for target in [stone("E5"), stone("E5"), "Suppose", stone("C2"), stone("C2")] { tab.tap(target) }
   (places, words) = (tab.bounding_boxes(css(".stone")), tab.bounding_box(css(".words")))
   tab.tap(stone("E5"))
@@ -98,7 +90,7 @@ test "on a phone, a mark is taken back with the largest wall and every button in
 test "in any window, “Take back” fits beside her longest conclusion, and moves no tile" {
   set_time_limit(120s)
   (width, height) = each((320, 568), (360, 640), (844, 390), (932, 430), (870, 520), (1280, 800))
-  tab = open_on_phone("hour-2", width, height)
+  tab = open_for(:finger, "hour-2", width: width, height: height)
   tab.set_reduced_motion(true)
   for key in ["right", "right", "right", "f", "left", "left", "s", "t", "down", "f", "up"] {
     tab.press(key)
@@ -120,7 +112,7 @@ test "in any window, “Take back” fits beside her longest conclusion, and mov
 
 test "on a small phone, the wall can be brought out from under her buttons, which stay in view" {
   set_time_limit(120s)
-  tab = open_on_phone("hour-12", 360, 560)
+  tab = open_for(:finger, "hour-12", width: 360, height: 560)
   tab.tap("Suppose")
   expect 0.0 <= tab.bounding_box(stone("A1")).y <= 6.0 and not is_wall_in_view(tab)
   for _ in 0..5 { tab.press("down") }
@@ -132,7 +124,7 @@ test "on a small phone, the wall can be brought out from under her buttons, whic
 
 test "a notice doesn't cover her buttons, Hint or the wall" {
   set_time_limit(120s)
-  tab = open_on_phone("hour-12", 390, 750)
+  tab = open_for(:finger, "hour-12", width: 390, height: 750)
   for target in [stone("A1"), stone("A1"), "Suppose"] { tab.tap(target) }
 
   // A broken link opens the first hour that isn't solved.
@@ -147,51 +139,28 @@ test "a notice doesn't cover her buttons, Hint or the wall" {
   expect not tab.bounding_boxes(css("main button")).any(button => button.overlaps(notices))
 }
 
-// Gives open tiles these marks in turn, written as in "B1H A1L". A tile's first tap only reads it.
-fn mark_by_touch(tab: BrowserTab, marks: Str) {
-  for word in marks.words() {
-    for _ in 0..if word[2] == 'H' { 2 } else { 3 } { tab.tap(stone(word[..2])) }
-  }
-}
-
-// Taps a button this far down its height, after a pause that makes it no double tap.
-fn tap_at(tab: BrowserTab, button: Str, depth: F64) {
-  wait(1s)
-  box = tab.bounding_box(button)
-  tab.finger_down(button, box.width / 2.0, box.height * depth)
-  tab.finger_up()
-}
-
 test "on a tablet held sideways, one tap presses her button after a tile has been read" {
   set_time_limit(120s)
   (button, marks, chalked) = each(("So C2 lies", "H....L", "A1 C2"), ("Rub it out", "......", ""))
-  tab = open_on_phone("hour-2", 1024, each(660, 600))
+  tab = open_for(:finger, "hour-2", width: 1024, height: each(660, 600))
   tab.tap("Suppose")
-  mark_by_touch(tab, "A1H C2H A2H")
+  mark_in_turn(tab, "A1H C2H A2H", pointer: :finger)
   tab.tap(stone("A1"))
-  tap_at(tab, button, 0.5)
+  press_at(tab, button, 0.5, :finger)
   expect shown_marks(tab) == marks and tab.texts(css(".chalked .label")).join(" ") == chalked
   expect tab.is_visible("Keep it") == (chalked != "")
 }
 
 test "on a tablet held sideways, one tap takes back a mark" {
   set_time_limit(120s)
-  tab = open_on_phone("hour-9", 1024, 700)
-  mark_by_touch(tab, "A1H C2H D3H B4H C4H D4H C3L")
+  tab = open_for(:finger, "hour-9", width: 1024, height: 700)
+  mark_in_turn(tab, "A1H C2H D3H B4H C4H D4H C3L", pointer: :finger)
   tab.tap("Suppose")
-  mark_by_touch(tab, "C1H A2H B1H")
+  mark_in_turn(tab, "C1H A2H B1H", pointer: :finger)
   for _ in 0..2 { tab.tap(stone("C3")) }
   expect shown_marks(tab) == "HHH.H.H...LH.HHH"
-  tap_at(tab, "Take back C3", 0.5)
+  press_at(tab, "Take back C3", 0.5, :finger)
   expect shown_marks(tab) == "HHH.H.H....H.HHH"
-}
-
-fn click_at(tab: BrowserTab, button: Str, depth: F64) {
-  wait(1s)
-  box = tab.bounding_box(button)
-  tab.point_at(button, box.width / 2.0, box.height * depth)
-  tab.pointer_down()
-  tab.pointer_up()
 }
 
 fn marks_and_words(tab: BrowserTab) -> Text {
@@ -209,11 +178,11 @@ test "in any window and after any tile, a tap or a click does just what Enter on
     ("hour-2", "C1L", "A1H C2H A2H", "Take back C1,Keep it,Rub it out,So C2 lies,Undo"),
     ("hour-1", "B1L A2L B2L", "", "Suppose,Undo,Start over"),
   )
-  tab = open_on_phone(code, 1024, 768)
+  tab = open_for(:finger, code, width: 1024, height: 768)
   tab.set_reduced_motion(true)
-  mark_by_touch(tab, firm)
+  mark_in_turn(tab, firm, pointer: :finger)
   if chalked != "" { tab.tap("Suppose") }
-  mark_by_touch(tab, chalked)
+  mark_in_turn(tab, chalked, pointer: :finger)
 
   var rng = random.new(1)
   labels = "{firm} {chalked}".words().list().map(word => word[..2])
@@ -231,7 +200,7 @@ test "in any window and after any tile, a tap or a click does just what Enter on
 
       // A press at a button's edge misses if it moves at all.
       depth = if turn % 2 == 0 { 0.05 } else { 0.95 }
-      if turn < 2 { tap_at(tab, button, depth) } else { click_at(tab, button, depth) }
+      press_at(tab, button, depth, if turn < 2 { :finger } else { :mouse })
       expect marks_and_words(tab) == pressed
       reverse_press(tab, name)
     }
