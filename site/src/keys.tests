@@ -117,6 +117,18 @@ fn tile_after(arrow: Str, tile: Int) -> Int {
   }
 }
 
+const arrows: List<Text> = ["left", "right", "up", "down"]
+
+// Presses one of these arrows, and returns the tile that it has to light and give the focus to.
+fn follow_arrow(edit rng: random.Rng, tab: BrowserTab, from: Int?, among: [Text] = arrows) -> Int {
+  arrow = among[rng.below(among.size)]
+  tab.press(arrow)
+  tile = from.map(it => tile_after(arrow, it)) else 0
+  expect tab.attribute(css(".speaking"), "id") == "tile-{tile}"
+  expect tab.is_focused(css("#tile-{tile}"))
+  tile
+}
+
 test "the keys go to the tile that the mouse has just moved onto, or else the one with the focus" {
   set_time_limit(120s)
   tab = open_tab("/?wall=hour-11")
@@ -144,12 +156,9 @@ test "the keys go to the tile that the mouse has just moved onto, or else the on
         tab.forward()
         hovered = none
       }
-      3..=6 => {
-        arrow = ["left", "right", "up", "down", "down"][rng.below(5)]
-        tab.press(arrow)
-        focused = tile_after(arrow, hovered.take() else focused)
-        expect tab.attribute(css(".speaking"), "id") == "tile-{focused}"
-      }
+      // These lean downward, so that the wall scrolls under the mouse.
+      3..=6 =>
+        focused = follow_arrow(edit rng, tab, hovered.take() else focused, among: arrows + ["down"])
       else => {
         tab.press("f")
         expect tab.count(css("#tile-{hovered else focused}[data-mark='lie']")) == 1
@@ -158,16 +167,6 @@ test "the keys go to the tile that the mouse has just moved onto, or else the on
       }
     }
   }
-}
-
-// Presses some arrow, and returns the tile that it has to lead to.
-fn follow_arrow(edit rng: random.Rng, tab: BrowserTab, from: Int) -> Int {
-  arrow = ["left", "right", "up", "down"][rng.below(4)]
-  tab.press(arrow)
-  tile = tile_after(arrow, from)
-  expect tab.attribute(css(".speaking"), "id") == "tile-{tile}"
-  expect tab.is_focused(css("#tile-{tile}"))
-  tile
 }
 
 // Does something that leaves a hint open, and returns the tile that the player is then on.
@@ -320,9 +319,7 @@ fn Player.roam(edit self, edit rng: random.Rng, tab: BrowserTab) {
       @lit = tile
     }
     3 => {
-      arrow = ["left", "right", "up", "down"][rng.below(4)]
-      tab.press(arrow)
-      @lit = (@lit else @focused).map(from => tile_after(arrow, from)) else 0
+      @lit = follow_arrow(edit rng, tab, @lit else @focused)
       @focused = @lit
     }
     4 => if @focused != tile {

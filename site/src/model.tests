@@ -180,6 +180,28 @@ fn compare(tab: BrowserTab, model: Model, carving: Carving) {
     == (is_stopped and refuted is none)
 }
 
+// Plays a hundred turns from one of the two walls, on the page and in the model, and compares them
+// after each move. Returns each move with the model that it led to.
+fn play_game(
+  wall: Size,
+  seed: Int,
+  draw: fn(edit random.Rng, Model) -> List<Move>,
+) -> List<(Move, Model)> {
+  carvings = [Hour.first, :second].map(hour => Choice.hour(hour).wall().carving)
+  tab = open_tab("/?wall=hour-{wall + 1}")
+  var rng = random.new(seed), model = Model { wall }, played = List<(Move, Model)>()
+  for _ in 0..100 {
+    for move in draw(edit rng, model) {
+      make_on_page(tab, move, model.wall)
+      model.make(move, carvings)
+      compare(tab, model, carvings[model.wall])
+      played.push((move, model))
+    }
+  }
+
+  played
+}
+
 // Most of the marks head for the solution, so that walls get won, and Undo and Redo come in runs.
 fn draw_moves(edit rng: random.Rng, model: Model) -> List<Move> {
   solution = solutions[model.wall]
@@ -207,18 +229,8 @@ fn draw_moves(edit rng: random.Rng, model: Model) -> List<Move> {
 
 test "the page agrees with a plain model of marks, chalk, cracks, Undo, saving and other tabs" {
   set_time_limit(120s)
-  carvings = [Hour.first, :second].map(hour => Choice.hour(hour).wall().carving)
-  tab = open_tab("/?wall=hour-1")
-  var rng = random.new(each(0..3)), model = Model {}
-  for _ in 0..100 {
-    for move in draw_moves(edit rng, model) {
-      make_on_page(tab, move, model.wall)
-      model.make(move, carvings)
-      compare(tab, model, carvings[model.wall])
-    }
-  }
-
-  expect model.is_lit.has(true)
+  played = play_game(0, each(0..3), draw_moves)
+  expect played.any(((_, model)) => model.is_lit.has(true))
 }
 
 // These stay on one wall, mostly in chalk, so that conclusions come to rest on one another.
@@ -240,23 +252,12 @@ fn draw_chalk_moves(edit rng: random.Rng, model: Model) -> List<Move> {
 
 test "the page agrees with the model through long suppositions, which make no wrong mark firm" {
   set_time_limit(120s)
-  carvings = [Hour.first, :second].map(hour => Choice.hour(hour).wall().carving)
-  tab = open_tab("/?wall=hour-2")
-  var rng = random.new(each(0..3)), model = Model { wall: 1 }, has_concluded_in_chalk = false
-  for _ in 0..100 {
-    for move in draw_chalk_moves(edit rng, model) {
-      make_on_page(tab, move, model.wall)
-      model.make(move, carvings)
-      compare(tab, model, carvings[1])
-      expect every tile, letter in model.slates[1].firm {
-        letter == '.' or letter == solutions[1][tile]
-      }
-
-      if model.slates[1].chalk.any(it => it.is_concluded) { has_concluded_in_chalk = true }
-    }
+  slates = play_game(1, each(0..3), draw_chalk_moves).map(((_, model)) => model.slates[1])
+  for slate in slates {
+    expect every tile, letter in slate.firm { letter == '.' or letter == solutions[1][tile] }
   }
 
-  expect has_concluded_in_chalk
+  expect slates.any(slate => slate.chalk.any(it => it.is_concluded))
 }
 
 // These keep some firm marks, right or wrong, under a supposition, and often try them.
@@ -279,19 +280,10 @@ fn draw_firm_moves(edit rng: random.Rng, model: Model) -> List<Move> {
 
 test "the page agrees with the model as firm marks are tried and taken back" {
   set_time_limit(120s)
-  carvings = [Hour.first, :second].map(hour => Choice.hour(hour).wall().carving)
-  tab = open_tab("/?wall=hour-2")
-  var rng = random.new(each(0..3)), model = Model { wall: 1 }, has_taken_back = false
-  for _ in 0..100 {
-    for move in draw_firm_moves(edit rng, model) {
-      if move == :take_back and model.tried is not none { has_taken_back = true }
-      make_on_page(tab, move, model.wall)
-      model.make(move, carvings)
-      compare(tab, model, carvings[model.wall])
-    }
+  played = play_game(1, each(0..3), draw_firm_moves)
+  expect any at in 1..played.size {
+    played[at].0 == :take_back and played[at - 1].1.tried is not none
   }
-
-  expect has_taken_back
 }
 
 // This asks nothing of the model, which could share a mistake about when Redo is on.
