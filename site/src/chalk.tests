@@ -1,17 +1,38 @@
-import test_tabs { BrowserTab, css, open_tab }
-import ./player { enter_marks, guesses, is_won, mark_in_turn, shown_marks, stone }
+// Supposing: chalk, guesses and conclusions.
+import test_tabs { css, open_tab }
+import ./player {
+  blame, conclusions, enter_marks, guesses, is_supposing, is_won, mark_in_turn, numbers,
+  said_of_chalk, shown_marks, stone, suppose_on,
+}
 
 with test_tabs
 
-fn suppose_on(code: Str, firm: Str, marks: Str) -> BrowserTab {
-  tab = open_tab("/?wall={code}")
-  enter_marks(tab, firm)
+test "chalk is numbered in order, lasts through a reload, and rubs out to leave the firm marks" {
+  tab = open_tab("/")
+  enter_marks(tab, "..L.")
   tab.click("Suppose")
-  mark_in_turn(tab, marks)
-  tab
+  for label in ["B2", "A1", "B2"] { tab.click(stone(label)) }
+  tab.reload()
+  expect shown_marks(tab) == "H.LL" and tab.texts(css(".chalk-number")) == ["2", "1"]
+  expect tab.texts(css(".cracked .label")) == ["A1", "A2"] and tab.is_disabled("Hint")
+  tab.click("Rub it out")
+  expect shown_marks(tab) == "..L." and tab.is_enabled("Hint")
 }
 
-fn said_of_chalk(tab: BrowserTab) -> Text { tab.texts(css(".remark")).join(" ") }
+test "chalk that's kept becomes firm" {
+  tab = open_tab("/")
+  tab.click("Suppose")
+  enter_marks(tab, "H...")
+  for button in ["Keep it", "Suppose", "Rub it out"] { tab.click(button) }
+  expect shown_marks(tab) == "H..." and tab.count(css(".chalked")) == 0
+}
+
+test "a wall that's finished in chalk is won" {
+  tab = open_tab("/")
+  tab.click("Suppose")
+  enter_marks(tab, "HLLH")
+  expect is_won(tab) and tab.count(css(".chalked")) == 0
+}
 
 test "she speaks of the chalk that's pointed at, or else of the latest" {
   tab = suppose_on("hour-2", "", "B1H A1H C2H A2H")
@@ -62,13 +83,6 @@ test "a guess is named so before its crack, and every change is judged afresh" {
   tab.right_click(stone("A1"))
   expect shown_marks(tab) == "L..HL." and guesses(tab) == ["A1", "A2"]
 }
-
-fn conclusions(tab: BrowserTab) -> List<Text> { tab.texts(css(".conclude")) }
-
-// Each chalk mark's number and tile, in reading order, as in "2 A1 1 B1".
-fn numbers(tab: BrowserTab) -> Text { tab.texts(css(".chalk-number, .chalked .label")).join(" ") }
-
-fn is_supposing(tab: BrowserTab) -> Bool { tab.is_visible("Rub it out") }
 
 test "the only guess before a crack is refuted, and its opposite made firm in one move" {
   tab = suppose_on("hour-2", "", "B1H A1H C2H A2H")
@@ -128,8 +142,6 @@ test "a second conclusion refutes the guess that the first one rested on" {
   tab.click("So A1 is honest")
   expect shown_marks(tab) == "H....." and numbers(tab) == "" and not is_supposing(tab)
 }
-
-const blame = "It took no guess to crack the wall, so one of your firm marks must be wrong."
 
 test "a crack with no guess before it is laid to the firm marks" {
   tab = suppose_on("hour-2", ".H", "A1H C2H A2H")
@@ -191,83 +203,6 @@ test "a save that lists an open tile as chalk, or a tile twice, still opens" {
   expect shown_marks(tab) == "....L." and not is_supposing(tab)
 }
 
-test "H takes the conclusion, which makes the chalk before it firm too" {
-  tab = suppose_on("hour-2", "", "B2L C2H A1H A2H")
-  expect guesses(tab) == ["C2"] and tab.is_disabled("Hint")
-  tab.press("h")
-  expect shown_marks(tab) == "....LL" and numbers(tab) == "" and not is_supposing(tab)
-  expect tab.count(css(".beats")) == 0
-}
-
-test "each hint chalks one mark that follows, as one move, until a tile cracks" {
-  tab = suppose_on("hour-2", "", "A1L")
-  var seen = List<Text>()
-  while tab.is_enabled("Hint") {
-    seen.push(shown_marks(tab))
-    tab.click("Hint")
-    expect tab.count(css(".chalked")) == seen.size + 1 and guesses(tab) == ["A1"]
-    expect said_of_chalk(tab).starts_with("It follows that ")
-  }
-
-  expect tab.count(css(".cracked")) > 0 and conclusions(tab) == ["So A1 is honest"]
-  tab.press("h")
-  expect shown_marks(tab) == "H....." and not is_supposing(tab)
-  tab.press("ctrl+z")
-  for marks in seen.reversed() {
-    tab.click("Undo")
-    expect shown_marks(tab) == marks
-  }
-}
-
-test "H gives the reason for its mark while other chalk is pointed at, and the keys stay there" {
-  tab = suppose_on("hour-2", "", "A1L")
-  tab.press("h")
-  expect said_of_chalk(tab).starts_with("It follows that B1 lies.")
-  tab.press("t")
-  expect shown_marks(tab) == "HL...." and tab.is_focused(stone("A1"))
-  expect said_of_chalk(tab).starts_with("It’s a guess that A1 is honest.")
-  tab.press("h")
-  expect said_of_chalk(tab).starts_with("It follows that ")
-  tab.hover(stone("B1"))
-  expect said_of_chalk(tab).starts_with("It’s a guess that B1 lies.")
-}
-
-const dead_end = "Nothing more follows. You may guess again, or rub it out."
-
-test "when nothing follows, she answers a right guess and a wrong one in the same way" {
-  tab = suppose_on("hour-5", "HLH", "A2H")
-  tab.click("Hint")
-  answer = tab.texts(css(".speech"))
-  expect shown_marks(tab) == "HLHH....." and said_of_chalk(tab) == dead_end
-
-  tab.press_in(stone("A2"), "backspace")
-  mark_in_turn(tab, "B2H")
-  expect not tab.is_visible(dead_end)
-  tab.click("Hint")
-  expect shown_marks(tab) == "HLH.H...." and tab.texts(css(".speech")) == answer
-
-  tab.click(stone("B2"))
-  tab.click("Hint")
-  expect shown_marks(tab) == "HLHHL...." and guesses(tab) == ["B2"]
-}
-
-test "that nothing follows isn't a move, and isn't said of another tab's chalk" {
-  tab = suppose_on("hour-5", "HLH", "B2H")
-  tab.press("h")
-  expect said_of_chalk(tab) == dead_end
-  tab.press("ctrl+z")
-  expect shown_marks(tab) == "HLH......"
-  for key in ["ctrl+shift+z", "h"] { tab.press(key) }
-  open_tab("/?wall=hour-5").click(stone("B2"))
-  expect said_of_chalk(tab).starts_with("It’s a guess that B2 lies.")
-}
-
-test "hints in chalk can win a wall" {
-  tab = open_tab("/")
-  for key in ["s", "h", "h", "h", "h"] { tab.press(key) }
-  expect is_won(tab) and numbers(tab) == ""
-}
-
 test "clearing chalk that a save lists for an open tile ends the conclusions after it" {
   tab = open_tab("/?wall=hour-2")
   board =
@@ -276,143 +211,6 @@ test "clearing chalk that a save lists for an open tile ends the conclusions aft
   tab.press_in(stone("A1"), "backspace")
   tab.reload()
   expect numbers(tab) == "1 B1" and guesses(tab) == ["B1"]
-}
-
-fn erase(tab: BrowserTab, label: Str) {
-  tab.hover(stone(label))
-  tab.press("backspace")
-}
-
-test "Backspace takes back a firm mark, and the chalk is judged by those that are left" {
-  tab = suppose_on("hour-2", "HL", "A2H")
-  expect said_of_chalk(tab).starts_with("It follows that A2 is honest.")
-  erase(tab, "A1")
-  expect shown_marks(tab) == ".L.H.." and guesses(tab) == ["A2"] and numbers(tab) == "1 A2"
-  mark_in_turn(tab, "A1H")
-  expect numbers(tab) == "2 A1 1 A2" and guesses(tab) == ["A2"]
-  expect said_of_chalk(tab).starts_with("It follows that A1 is honest.")
-}
-
-test "taking back the mark that cracked the wall turns Hint on" {
-  tab = open_tab("/?wall=hour-2")
-  for target in [stone("B2"), "Suppose"] { tab.click(target) }
-  expect tab.texts(css(".cracked .label")) == ["B2"] and tab.is_disabled("Hint")
-  erase(tab, "B2")
-  expect shown_marks(tab) == "......" and is_supposing(tab)
-  tab.click("Hint")
-  expect shown_marks(tab) == "....L." and numbers(tab) == "1 B2"
-}
-
-// A2 is really honest, and C1 really lies. If "A2 lies" stayed concluded, the next crack would be
-// laid to C1, which would be made firmly honest.
-test "a conclusion doesn't outlast a firm mark that it may have rested on" {
-  tab = suppose_on("hour-2", ".H", "C1L A2H C2H")
-  tab.click("So A2 lies")
-  expect guesses(tab) == ["C1"]
-  erase(tab, "B1")
-  expect shown_marks(tab) == "..LL.." and numbers(tab) == "1 C1 2 A2"
-  expect guesses(tab) == ["C1", "A2"]
-  tab.click("Undo")
-  expect shown_marks(tab) == ".HLL.." and guesses(tab) == ["C1"]
-
-  tab.click("Redo")
-  tab.reload()
-  while tab.is_enabled("Hint") { tab.click("Hint") }
-  expect conclusions(tab) == ["So A2 is honest"]
-}
-
-fn take_backs(tab: BrowserTab) -> List<Text> { tab.texts(css(".take-back")) }
-
-test "a click on a firm tile has her offer to take it back, which leaves the chalk" {
-  tab = suppose_on("hour-2", ".H", "A1H C2H A2H")
-  expect tab.is_visible(blame) and take_backs(tab).is_empty()
-  tab.click(stone("B1"))
-  expect tab.name_of(stone("B1")).starts_with("B1, honest:")
-  tab.click("Take back B1")
-  expect shown_marks(tab) == "H..H.H" and numbers(tab) == "1 A1 3 A2 2 C2"
-  expect guesses(tab) == ["A1", "C2"] and tab.texts(css(".cracked .label")) == ["A2"]
-  expect conclusions(tab) == ["So C2 lies"] and take_backs(tab).is_empty()
-}
-
-test "taking back is one move, which is saved, and which rubbing out doesn't undo" {
-  tab = suppose_on("hour-2", ".H", "A1H C2H A2H")
-  for target in [stone("B1"), "Take back B1", "Undo"] { tab.click(target) }
-  expect tab.name_of(stone("B1")).starts_with("B1, honest:") and guesses(tab).is_empty()
-  expect take_backs(tab).is_empty() and conclusions(tab).is_empty()
-  tab.click("Redo")
-  tab.reload()
-  expect shown_marks(tab) == "H..H.H" and numbers(tab) == "1 A1 3 A2 2 C2"
-  tab.click("Rub it out")
-  expect shown_marks(tab) == "......"
-}
-
-test "she offers to take back only the firm tile that was last tried, and shows no notice" {
-  tab = open_tab("/?wall=hour-2")
-  enter_marks(tab, ".HL")
-  tab.click("Suppose")
-  for key in ["t", "f"] { tab.press_in(stone("B1"), key) }
-  tab.right_click(stone("B1"))
-  expect shown_marks(tab) == ".HL..." and take_backs(tab) == ["Take back B1"]
-  expect not tab.screen().contains("Chalk only goes on open tiles")
-  tab.click(stone("C1"))
-  expect take_backs(tab) == ["Take back C1"]
-  mark_in_turn(tab, "A1H")
-  expect shown_marks(tab) == "HHL..." and numbers(tab) == "1 A1" and take_backs(tab).is_empty()
-}
-
-test "each way of marking a firm tile only brings “Take back”, however often it's tried" {
-  (label, way) = (each("B1", "C1"), each("click", "right click", "enter", "space", "t", "f"))
-  tab = suppose_on("hour-2", ".HL", "A1H")
-  for _ in 0..3 {
-    match way {
-      "click" => tab.click(stone(label))
-      "right click" => tab.right_click(stone(label))
-      else => tab.press_in(stone(label), way)
-    }
-
-    expect shown_marks(tab) == "HHL..." and numbers(tab) == "1 A1"
-    expect take_backs(tab) == ["Take back {label}"]
-  }
-
-  tab.click("Undo")
-  expect shown_marks(tab) == ".HL..."
-}
-
-test "“Take back” outlasts what changes no mark" {
-  tab = suppose_on("hour-5", "HLH", "B2H")
-  for target in [stone("A1"), "Hint"] { tab.click(target) }
-  expect said_of_chalk(tab) == dead_end
-  erase(tab, "C3")
-  tab.press("ctrl+shift+z")
-  open_tab("/?wall=hour-2").click(stone("A1"))
-  expect shown_marks(tab) == "HLH.H...." and take_backs(tab) == ["Take back A1"]
-}
-
-test "“Take back” goes with a change of marks, the supposition or a reload, and doesn't come back" {
-  way = each("Hint", "Undo", "Keep it", "Rub it out", "Start over", "other tab", "reload")
-  tab = suppose_on("hour-2", "H", "C1L")
-  tab.click(stone("A1"))
-  expect take_backs(tab) == ["Take back A1"]
-  match way {
-    "other tab" => open_tab("/?wall=hour-2").click(stone("A2"))
-    "reload" => tab.reload()
-    else => tab.click(way)
-  }
-
-  expect take_backs(tab).is_empty()
-  tab.press(if way == "Undo" { "ctrl+shift+z" } else { "ctrl+z" })
-  expect is_supposing(tab) and take_backs(tab).is_empty()
-}
-
-test "“Take back” is left behind with its wall, even for a smaller one that's in chalk too" {
-  tab = suppose_on("hour-1", "H", "B1L")
-  tab.click("Hour 12")
-  for target in [stone("E5"), "Suppose", stone("E5")] { tab.click(target) }
-  expect take_backs(tab) == ["Take back E5"]
-  tab.click("Hour 1")
-  expect is_supposing(tab) and take_backs(tab).is_empty()
-  tab.back()
-  expect tab.count(css(".stone")) == 25 and is_supposing(tab) and take_backs(tab).is_empty()
 }
 
 test "starting over ends a supposition, and Undo brings it back with its guesses" {

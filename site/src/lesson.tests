@@ -1,3 +1,4 @@
+// The hints that the sphinx talks through.
 import random
 import test_tabs { BrowserTab, css, open_tab }
 import ./player { enter_marks, is_won, open_for, shown_marks, stone }

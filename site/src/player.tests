@@ -1,5 +1,5 @@
 // Helpers with which the page tests play.
-import test_tabs { BrowserTab, css, open_blank_tab, wait }
+import test_tabs { BrowserTab, css, open_blank_tab, open_tab, wait }
 
 // What the player presses with.
 pub type Pointer = mouse | finger
@@ -77,3 +77,26 @@ pub fn guesses(tab: BrowserTab) -> List<Text> {
   expect tab.texts(css("[aria-label*=', in chalk, a guess'] .label")) == drawn
   drawn
 }
+
+pub fn suppose_on(code: Str, firm: Str, marks: Str) -> BrowserTab {
+  tab = open_tab("/?wall={code}")
+  enter_marks(tab, firm)
+  tab.click("Suppose")
+  mark_in_turn(tab, marks)
+  tab
+}
+
+pub fn is_supposing(tab: BrowserTab) -> Bool { tab.is_visible("Rub it out") }
+
+pub fn said_of_chalk(tab: BrowserTab) -> Text { tab.texts(css(".remark")).join(" ") }
+
+// Each chalk mark's number and tile, in reading order, as in "2 A1 1 B1".
+pub fn numbers(tab: BrowserTab) -> Text {
+  tab.texts(css(".chalk-number, .chalked .label")).join(" ")
+}
+
+pub fn conclusions(tab: BrowserTab) -> List<Text> { tab.texts(css(".conclude")) }
+
+pub const blame = "It took no guess to crack the wall, so one of your firm marks must be wrong."
+
+pub const dead_end = "Nothing more follows. You may guess again, or rub it out."

@@ -25,14 +25,6 @@ test "each wall keeps its own marks, and a hint doesn't follow the player to ano
   expect shown_marks(tab) == "L.......H"
 }
 
-test "going back to a smaller wall forgets the tile that was pointed at" {
-  tab = open_tab("/")
-  tab.click("Hour 3")
-  tab.hover(css("#tile-8"))
-  tab.back()
-  expect shown_marks(tab) == "...." and tab.count(css(".plinth")) == 1
-}
-
 test "a fresh wall's link opens the same wall for a friend" {
   tab = open_tab("/")
   for button in ["More walls", "A new tablet", "More walls", "Copy a link to this wall"] {
