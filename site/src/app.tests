@@ -1,5 +1,6 @@
+// The page as a whole: winning, cracks, her mood and the dawn.
 import test_tabs { css, open_tab }
-import ./player { enter_marks, is_won, open_for, shown_marks, stone }
+import ./player { enter_marks, is_won, shown_marks, solve_by_hints, stone }
 
 with test_tabs
 
@@ -10,14 +11,6 @@ test "the first wall shows its four statements" {
     == ["Row 2 holds exactly one lie.", "B2 lies.", "B2 and I both lie.", "My neighbors all agree."]
 }
 
-test "clicks take a tile from open to honest, to a lie, and back" {
-  tab = open_tab("/")
-  for expected in [".H..", ".L..", "...."] {
-    tab.click(stone("B1"))
-    expect shown_marks(tab) == expected
-  }
-}
-
 test "only the solution wins, and then the wall stays as it is" {
   tab = open_tab("/")
   enter_marks(tab, "HLHH")
@@ -26,43 +19,6 @@ test "only the solution wins, and then the wall stays as it is" {
   expect is_won(tab)
   tab.click(stone("A2"))
   expect shown_marks(tab) == "HLLH"
-}
-
-test "a right click shades a tile, or clears its shading" {
-  tab = open_tab("/")
-  for expected in ["..L.", "...."] {
-    tab.right_click(stone("A2"))
-    expect shown_marks(tab) == expected
-  }
-}
-
-test "hovering lights up the tiles that a statement names, and counts their marks" {
-  tab = open_tab("/")
-  enter_marks(tab, ".H.L")
-  tab.hover(stone("A2"))
-  expect tab.texts(css(".named .label")) == ["A2", "B2"]
-  expect tab.texts(css(".plinth > *")) == ["A2 speaks of B2 and itself.", "1 lie, 0 honest, 1 open"]
-
-  tab.hover(stone("B2"))
-  expect tab.texts(css(".named .label")) == ["B1", "A2"]
-  expect tab.texts(css(".plinth > *")) == ["B2 speaks of B1 and A2.", "0 lies, 1 honest, 1 open"]
-
-  tab.hover(css("h1"))
-  expect tab.count(css(".named")) == 0 and tab.is_visible("2 of 4 tiles marked")
-}
-
-test "a tile's thumbnail fills in the tiles that it names" {
-  tab = open_tab("/")
-  expect tab.count(css("#tile-0 .filled")) == 2 and tab.count(css("#tile-0 .filled[y='10']")) == 2
-}
-
-test "a finger's first tap shows what a tile means, and its second marks it" {
-  tab = open_for(:finger, "hour-1")
-  tab.tap(stone("B1"))
-  expect tab.texts(css(".named .label")) == ["B2"] and shown_marks(tab) == "...."
-  tab.tap(stone("B1"))
-  tab.tap(stone("A1"))
-  expect tab.texts(css(".named .label")) == ["A2", "B2"] and shown_marks(tab) == ".H.."
 }
 
 test "the sphinx is delighted once her wall is solved" {
@@ -140,4 +96,25 @@ test "a day's wall brings the dawn, and leads to a fresh shrine" {
   expect tab.attribute(css(".desert"), "class") == "desert dawn"
   tab.click("Carve me a new shrine")
   expect shown_marks(tab) == ".".repeat(16)
+}
+
+test "dawn comes only when all twelve hours are solved, skipped ones too" {
+  set_time_limit(120s)
+  tab = open_tab("/?wall=hour-2")
+  for _ in 0..11 {
+    solve_by_hints(tab)
+    expect tab.attribute(css(".desert"), "class") == "desert"
+    tab.click(css(".speech .primary"))
+  }
+
+  expect tab.is_visible("The First Hour")
+  solve_by_hints(tab)
+  expect is_won(tab) and tab.count(css("nav .solved")) == 12
+  expect tab.attribute(css(".desert"), "class") == "desert dawn"
+}
+
+test "random play never breaks the page" {
+  set_time_limit(120s)
+  tab = open_tab("/")
+  tab.run_random_steps(60)
 }

@@ -100,3 +100,7 @@ pub fn conclusions(tab: BrowserTab) -> List<Text> { tab.texts(css(".conclude")) 
 pub const blame = "It took no guess to crack the wall, so one of your firm marks must be wrong."
 
 pub const dead_end = "Nothing more follows. You may guess again, or rub it out."
+
+pub fn solve_by_hints(tab: BrowserTab) {
+  while tab.count(css(".gilded")) == 0 { tab.press("h") }
+}

@@ -1,16 +1,12 @@
 // Whole games, in which what the page shows is judged from its words alone.
-import test_tabs { BrowserTab, css, open_tab }
-import ./player { enter_marks, is_won, shown_marks, stone }
+import test_tabs { css, open_tab }
+import ./player { enter_marks, is_won, shown_marks, solve_by_hints, stone }
 import ./rules/reader { Viewpoint, reads_true, tiles_named }
 
 with test_tabs
 
 // The tenth hour's wall is five tiles wide and four high.
 fn seen_from(tile: Int) -> Viewpoint { Viewpoint { wall: (5, 4), me: (tile % 5, tile / 5) } }
-
-fn solve_by_hints(tab: BrowserTab) {
-  while tab.count(css(".gilded")) == 0 { tab.press("h") }
-}
 
 test "each tile lights up just the tiles that its words name" {
   tab = open_tab("/?wall=hour-10")
@@ -79,25 +75,4 @@ test "a longer hint chalks each consequence, numbered as the sphinx tells it" {
   expect tab.texts(css(".cracked .label")) == ["C2"]
   expect tab.texts(css(".plinth > *"))
     == ["C2 speaks of A1, C1, A2 and itself.", "1 lie, 1 honest, 2 open"]
-}
-
-test "dawn comes only when all twelve hours are solved, skipped ones too" {
-  set_time_limit(120s)
-  tab = open_tab("/?wall=hour-2")
-  for _ in 0..11 {
-    solve_by_hints(tab)
-    expect tab.attribute(css(".desert"), "class") == "desert"
-    tab.click(css(".speech .primary"))
-  }
-
-  expect tab.is_visible("The First Hour")
-  solve_by_hints(tab)
-  expect is_won(tab) and tab.count(css("nav .solved")) == 12
-  expect tab.attribute(css(".desert"), "class") == "desert dawn"
-}
-
-test "random play never breaks the page" {
-  set_time_limit(120s)
-  tab = open_tab("/")
-  tab.run_random_steps(60)
 }

@@ -1,5 +1,4 @@
 import test_tabs { css, open_blank_tab, open_tab }
-import time
 import ../player { enter_marks, shown_marks }
 import ../rules/pins { fingerprint, pinned_walls }
 
@@ -25,41 +24,10 @@ test "each wall keeps its own marks, and a hint doesn't follow the player to ano
   expect shown_marks(tab) == "L.......H"
 }
 
-test "a fresh wall's link opens the same wall for a friend" {
-  tab = open_tab("/")
-  for button in ["More walls", "A new tablet", "More walls", "Copy a link to this wall"] {
-    tab.click(button)
-  }
-
-  expect tab.copied() is some(link) and link.ends_with(tab.address())
-  friend = open_tab(tab.address(), browser: "phone")
-  expect friend.count(css(".stone")) == 9
-  expect friend.texts(css(".sentence")) == tab.texts(css(".sentence"))
-}
-
-test "today's wall goes by the date" {
-  tab = open_blank_tab()
-  tab.set_time_zone("UTC")
-  tab.visit("/")
-  tab.click("More walls")
-  tab.click("Today’s wall")
-  expect tab.address() == "/?wall=day-{time.date(Clock.now())}" and tab.count(css(".stone")) == 16
-}
-
 test "an address that names no wall says so, and shows the player's own hour" {
   tab = open_tab("/?wall=hour-99")
   expect tab.is_visible("The First Hour")
     and tab.is_visible("That link names no wall, so here is another.")
-}
-
-test "each fresh wall is the size that its button says" {
-  tab = open_tab("/")
-  for (button, side) in [("A new tablet", 3), ("A new shrine", 4), ("A new temple", 5)] {
-    tab.click("More walls")
-    expect tab.has_text(css("[aria-label='{button}']"), "{side} × {side}")
-    tab.click(button)
-    expect tab.count(css(".stone")) == side * side
-  }
 }
 
 // The rules' tests run as native code, and this one runs the JavaScript that players get.

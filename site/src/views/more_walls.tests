@@ -1,8 +1,40 @@
-import test_tabs { open_tab, wait }
+import test_tabs { css, open_blank_tab, open_tab, wait }
+import time
 import ../copier { Copier }
 import ../player { notices }
 
 with test_tabs
+
+test "a fresh wall's link opens the same wall for a friend" {
+  tab = open_tab("/")
+  for button in ["More walls", "A new tablet", "More walls", "Copy a link to this wall"] {
+    tab.click(button)
+  }
+
+  expect tab.copied() is some(link) and link.ends_with(tab.address())
+  friend = open_tab(tab.address(), browser: "phone")
+  expect friend.count(css(".stone")) == 9
+  expect friend.texts(css(".sentence")) == tab.texts(css(".sentence"))
+}
+
+test "today's wall goes by the date" {
+  tab = open_blank_tab()
+  tab.set_time_zone("UTC")
+  tab.visit("/")
+  tab.click("More walls")
+  tab.click("Today’s wall")
+  expect tab.address() == "/?wall=day-{time.date(Clock.now())}" and tab.count(css(".stone")) == 16
+}
+
+test "each fresh wall is the size that its button says" {
+  tab = open_tab("/")
+  for (button, side) in [("A new tablet", 3), ("A new shrine", 4), ("A new temple", 5)] {
+    tab.click("More walls")
+    expect tab.has_text(css("[aria-label='{button}']"), "{side} × {side}")
+    tab.click(button)
+    expect tab.count(css(".stone")) == side * side
+  }
+}
 
 type RefusingCopier {}
 

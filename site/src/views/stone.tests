@@ -1,7 +1,53 @@
+// One tile: pressing it, pointing at it, its name and its layout.
 import test_tabs { BoundingBox, css, open_tab }
-import ../player { enter_marks, stone }
+import ../player { enter_marks, open_for, shown_marks, stone }
 
 with test_tabs
+
+test "clicks take a tile from open to honest, to a lie, and back" {
+  tab = open_tab("/")
+  for expected in [".H..", ".L..", "...."] {
+    tab.click(stone("B1"))
+    expect shown_marks(tab) == expected
+  }
+}
+
+test "a right click shades a tile, or clears its shading" {
+  tab = open_tab("/")
+  for expected in ["..L.", "...."] {
+    tab.right_click(stone("A2"))
+    expect shown_marks(tab) == expected
+  }
+}
+
+test "hovering lights up the tiles that a statement names, and counts their marks" {
+  tab = open_tab("/")
+  enter_marks(tab, ".H.L")
+  tab.hover(stone("A2"))
+  expect tab.texts(css(".named .label")) == ["A2", "B2"]
+  expect tab.texts(css(".plinth > *")) == ["A2 speaks of B2 and itself.", "1 lie, 0 honest, 1 open"]
+
+  tab.hover(stone("B2"))
+  expect tab.texts(css(".named .label")) == ["B1", "A2"]
+  expect tab.texts(css(".plinth > *")) == ["B2 speaks of B1 and A2.", "0 lies, 1 honest, 1 open"]
+
+  tab.hover(css("h1"))
+  expect tab.count(css(".named")) == 0 and tab.is_visible("2 of 4 tiles marked")
+}
+
+test "a tile's thumbnail fills in the tiles that it names" {
+  tab = open_tab("/")
+  expect tab.count(css("#tile-0 .filled")) == 2 and tab.count(css("#tile-0 .filled[y='10']")) == 2
+}
+
+test "a finger's first tap shows what a tile means, and its second marks it" {
+  tab = open_for(:finger, "hour-1")
+  tab.tap(stone("B1"))
+  expect tab.texts(css(".named .label")) == ["B2"] and shown_marks(tab) == "...."
+  tab.tap(stone("B1"))
+  tab.tap(stone("A1"))
+  expect tab.texts(css(".named .label")) == ["A2", "B2"] and shown_marks(tab) == ".H.."
+}
 
 test "a tile's name says when a hint has chalked it, and when it's cracked" {
   tab = open_tab("/")
