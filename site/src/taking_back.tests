@@ -1,7 +1,7 @@
 // Taking back a firm mark while supposing.
 import test_tabs { BrowserTab, css, open_tab }
 import ./player {
-  blame, conclusions, dead_end, enter_marks, guesses, is_supposing, mark_in_turn, numbers,
+  blame, conclusions, dead_end, enter_marks, guesses, is_supposing, mark_in_turn, notices, numbers,
   said_of_chalk, shown_marks, stone, suppose_on,
 }
 
@@ -90,7 +90,7 @@ test "she offers to take back only the firm tile that was last tried, and shows 
   for key in ["t", "f"] { tab.press_in(stone("B1"), key) }
   tab.right_click(stone("B1"))
   expect shown_marks(tab) == ".HL..." and take_backs(tab) == ["Take back B1"]
-  expect not tab.screen().contains("Chalk only goes on open tiles")
+  expect notices(tab).is_empty()
   tab.click(stone("C1"))
   expect take_backs(tab) == ["Take back C1"]
   mark_in_turn(tab, "A1H")

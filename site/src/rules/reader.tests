@@ -21,7 +21,6 @@ fn read_noun(words: [Str], from: Viewpoint) -> (List<(Int, Int)>, Int) {
     }
     ["The", "corners", ..] =>
       ([(0, 0), (width - 1, 0), (0, height - 1), (width - 1, height - 1)], 2)
-    ["The", "tiles", ..] => (List.filled_by(width * height, i => (Int(i) % width, i / width)), 2)
     [other, "and", "I", ..] => ([place_called(other), from.me], 3)
     [first, "and", second, ..] => ([place_called(first), place_called(second)], 3)
     else => ([place_called(words[0])], 1)
