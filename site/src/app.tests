@@ -11,6 +11,14 @@ test "the first wall shows its four statements" {
     == ["Row 2 holds exactly one lie.", "B2 lies.", "B2 and I both lie.", "My neighbors all agree."]
 }
 
+test "the README's example wins the first hour" {
+  tab = open_tab("/?wall=hour-1")
+  tab.click(stone("A2"))
+  expect tab.texts(css(".cracked .label")) == ["A2"]
+  for label in ["A2", "B2", "B1", "B1", "A1"] { tab.click(stone(label)) }
+  expect is_won(tab) and tab.is_visible("On to the Second Hour")
+}
+
 test "only the solution wins, and then the wall stays as it is" {
   tab = open_tab("/")
   enter_marks(tab, "HLHH")
