@@ -2,7 +2,7 @@
 import ./carving { Carving }
 import ./grid { Tile }
 import ./inference { Finding, consult, is_cracked }
-import ./verdict { Verdict, completes, with_mark }
+import ./verdict { Verdict, completes }
 
 // Suppose that `tile` has the verdict `supposed`, and follow what each of `steps` says in turn.
 // Then the mark on `breaks_at` can't stand, so `tile` must have the opposite verdict.
@@ -92,7 +92,9 @@ pub fn Argument.is_valid(self, carving: Carving, marks: [Verdict?]) -> Bool {
   claim if result { rules_out(self, carving, marks) }
   claim if holds_up(self, carving, marks) { result }
 
-  var supposed = with_mark(marks, @tile, @supposed)
+  // This isn't `with_mark`, since editing its result here made carving 5% slower in a browser.
+  var supposed: List<Verdict?> = copy marks
+  supposed[@tile] = @supposed
   spec start = supposed
   for done, speaker in @steps {
     // A reading that fit the supposition would fit every step, and so the contradiction too.
