@@ -32,7 +32,7 @@ Hover over a tile, or tap it once, to light up the tiles that it names. A click 
 
 A whole row, a whole column or the corners include a speaker who stands there, and a tile can say "B2 and I". "My column above me", "My column below me", "My row left of me" and "My row right of me" run to the wall's edge, and never include the speaker. Neighbors share an edge. Tiles agree if they're all honest or all lie. Zero is even.
 
-**Undo** goes back up to 1,000 moves, but no further than when you opened the wall or another tab last changed it. It can't take back a win. **Redo** brings back whatever Undo has just taken, even from a solved wall. **Start over** doesn't ask first, since Undo reverses it, and a solved wall still counts as solved.
+**Undo** goes back up to 1,000 moves, but no further than when you opened the wall or another tab last changed it. It can't take back a win. **Redo** brings back whatever Undo has just taken, even from a solved wall. **Start over** doesn't ask first, since Undo reverses it.
 
 ### Hints
 
@@ -72,10 +72,10 @@ These are proved, except where a line says otherwise.
 - **Hints.** Unless you're supposing, every unsolved position has a hint, and finding it always ends, and can't crash unless the stack runs out. One tile's statement forces each step, and the advice is right. Its chalk never hides a mark of yours.
 - **Marks.** Marking a tile or taking it back changes no other tile's mark, and taking back changes no chalk number. Keeping the chalk changes no mark.
 - **Firm marks.** While you suppose, only taking back, Undo, Redo and Start over can change a firm mark. A conclusion never does. That a click or a tap on a tile never takes one back is only tested.
-- **Reasons.** A mark that follows or is concluded is right if the marks before it are. Its reason is never a tile that had already cracked, or a marked tile that the mark itself cracks.
+- **Reasons.** A mark that follows or is concluded is right if the marks before it are. Its reason is never a tile that had already cracked, or one that was marked earlier and that this mark cracks.
 - **Conclusions.** While your firm marks are right, a conclusion makes no wrong mark firm. When she blames a firm mark, one really is wrong. This all rests on her earlier conclusions, and it's only tested that those come back unchanged from Undo, Redo, a save or another tab.
-- **Fairness.** She never gives away whether a guess is right. That holds because the code that judges chalk is given the words and marks, and not the solution.
-- **Saves.** A move is recorded unless the save has other marks for that wall than you saw, so a tab that's out of date erases nothing. It changes no other wall, and an undamaged save reads back as it was written. It's only tested that old saves, even those that record no conclusions, open with the same marks and chalk.
+- **Fairness.** She never gives away whether a guess is right. No claim says this, but the code that judges chalk is given only the words and marks, and never the solution.
+- **Saves.** A move is recorded unless the save has other marks for that wall than you saw, so a tab that's out of date erases nothing. It changes no other wall, and a wall that you've solved stays counted if you start it over. An undamaged save reads back as it was written. It's only tested that old saves, even those that record no conclusions, open with the same marks and chalk.
 - **Links.** A link's code reads back as the same hour, day or fresh wall, and no two share a code. That a code goes on carving the same wall is only tested, on all twelve hours, four days and nearly a hundred fresh walls. A change to the mason, the vocabulary or the search could break that.
 
 ## What else is proved, and what is only tested
@@ -88,7 +88,7 @@ The proofs cover site/src/rules/, and not the page that uses it. Of the rules of
 Everything else is only tested:
 
 - Tests check all that the page draws and does, including the keys, Undo, chalk numbers, saving and other tabs. Some play long random games against a plain model that knows only the tiles' English. Visits to another tab are imitated, and the layout is measured only in the test machine's fonts.
-- A reader that shares no code with the rules parses every kind of sentence, from every place on every size of wall. The words of hints are checked against their arguments on 81 walls.
+- A reader that shares no code with the rules parses every kind of sentence, from every place on every size of wall, though it samples the pairs of tiles. The words of hints are checked against their arguments on 81 walls.
 - Tests check that carving finishes, and that a wall is as hard as was asked.
 - Tests check that a damaged part of a save costs no other wall its marks. If none of it can be read, the page says so, and every wall starts afresh.
 
